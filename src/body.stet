@@ -58,6 +58,8 @@ pub type Stance { pub readonly holds: Limbs<Hold>, pub readonly hips: Point }
   claim is_unstretched(:right_hand, @hips, @holds.right_hand.at)
   claim is_unstretched(:left_foot, @hips, @holds.left_foot.at)
   claim is_unstretched(:right_foot, @hips, @holds.right_foot.at)
+  // The hands are on holds that hands can use.
+  claim @holds.left_hand.kind.strain is not none and @holds.right_hand.kind.strain is not none
 
 // Places the body on these holds, as nearly over the feet as all four limbs allow. Returns none if
 // no body fits them.

@@ -1,0 +1,141 @@
+// What a move does to the climber. The preview, the game and the route finder all ask `outcome`, so
+// there's just one set of rules.
+import ./body { Limb, Limbs, Stance }
+import ./holds { Hold }
+
+pub const full_grip = 100
+
+// The hands carry this much load even in perfect balance on perfect footholds.
+const base_load = 20
+
+// What a rest gives back to a hand on a big hold. Each cm of lean takes one off.
+const best_recovery = 35
+
+pub type Move = reach(Limb, Hold) | rest
+
+// A value for each hand.
+pub data Hands { left: Int, right: Int }
+
+pub type Climber { pub readonly stance: Stance, pub readonly grip: Hands }
+  // A climber who's on the wall has some grip left in each hand.
+  claim 0 < @grip.left <= full_grip and 0 < @grip.right <= full_grip
+
+pub type Fall = slipped(limb: Limb) | fingers_gave_out(hand: Limb)
+
+pub type Ending = held(Climber) | fell(Fall)
+
+// `cost` is the grip that each hand loses, which is negative if it recovers.
+pub data Outcome { stance: Stance, cost: Hands, ending: Ending }
+
+pub fn Climber.new(stance: Stance) -> Climber {
+  Climber { stance, grip: Hands { left: full_grip, right: full_grip } }
+}
+
+pub fn Climber.has_topped_out(self) -> Bool {
+  @stance.holds.left_hand.kind is :top and @stance.holds.right_hand.kind is :top
+}
+
+// Returns none if the move isn't possible at all, as when the hold is out of reach.
+pub fn Climber.outcome(self, move: Move) -> Outcome? {
+  // A move that holds ends where it said, and costs what it said.
+  claim if result is some(outcome) and outcome.ending is :held(after) {
+    after.stance == outcome.stance
+      and after.grip.left == @grip.left - outcome.cost.left
+      and after.grip.right == @grip.right - outcome.cost.right
+  }
+
+  // It moves the one limb that was chosen, and no other.
+  claim if result is some(outcome) {
+    outcome.stance.holds == match move {
+      :reach(limb, hold) => @stance.holds.replacing(limb, hold)
+      :rest => @stance.holds
+    }
+  }
+
+  // A fall is never blamed on fingers that had grip to spare.
+  claim if result is some(outcome) and outcome.ending is :fell(:fingers_gave_out(hand)) {
+    (hand is :left_hand and outcome.cost.left >= @grip.left)
+      or (hand is :right_hand and outcome.cost.right >= @grip.right)
+  }
+
+  stance = try @stance_after(move)
+  (left, right) = (hand_cost(stance, move, :left_hand), hand_cost(stance, move, :right_hand))
+  cost = Hands {
+    left: max(left, @grip.left - full_grip),
+    right: max(right, @grip.right - full_grip),
+  }
+
+  grip = Hands { left: @grip.left - cost.left, right: @grip.right - cost.right }
+  ending: Ending = if slipping_limb(stance) is some(limb) {
+    :fell(:slipped(limb))
+  } else if grip.left <= 0 {
+    :fell(:fingers_gave_out(:left_hand))
+  } else if grip.right <= 0 {
+    :fell(:fingers_gave_out(:right_hand))
+  } else {
+    :held(Climber { stance, grip })
+  }
+
+  Outcome { stance, cost, ending }
+}
+
+// Returns the climber after this move, or none if it's impossible or ends in a fall.
+pub fn Climber.after(self, move: Move) -> Climber? {
+  :held(climber) = (try @outcome(move)).ending else return none
+  climber
+}
+
+fn Climber.stance_after(self, move: Move) -> Stance? {
+  :reach(limb, hold) = move else return @stance
+  if hold == @stance.holds.of(limb) { return none }
+  body.settle(@stance.holds.replacing(limb, hold))
+}
+
+fn slipping_limb(stance: Stance) -> Limb? {
+  lean = stance.lean().abs()
+  for limb in Limb.all {
+    if stance.holds.of(limb).kind.max_lean is some(limit) and lean > limit { return limb }
+  }
+
+  none
+}
+
+// What a move that ends in this stance takes from one hand.
+fn hand_cost(stance: Stance, move: Move, hand: Limb) -> Int {
+  kind = stance.holds.of(hand).kind
+  lean = stance.lean().abs()
+  if move is :rest and kind.is_big and lean < best_recovery { return lean - best_recovery }
+
+  // A hand takes half of the load, or all of it while the other hand is reaching.
+  halves = if move is :reach(moving, _) and moving.is_hand and moving != hand { 2 } else { 1 }
+  footing = stance.holds.left_foot.kind.footing + stance.holds.right_foot.kind.footing
+  load = base_load + footing + 2 * lean
+  strain = kind.strain else panic("a stance only has hands on holds that they can use")
+  (load * strain * halves).ceil_div(40)
+}
+
+// On the same kinds of hold, leaning further out never spares the fingers.
+pub proof fn leaning_never_helps(near: Stance, far: Stance, move: Move, hand: Limb) {
+  require hand.is_hand
+  require near.lean().abs() <= far.lean().abs()
+  require near.holds.of(hand).kind == far.holds.of(hand).kind
+  require near.holds.left_foot.kind == far.holds.left_foot.kind
+  require near.holds.right_foot.kind == far.holds.right_foot.kind
+  claim if hand_cost(near, move, hand) returns less and hand_cost(far, move, hand) returns more {
+    less <= more
+  }
+}
+
+// Resting in balance never tires a hand that's on a big hold, and gives a tired one some grip back.
+pub proof fn big_holds_give_a_rest(climber: Climber) {
+  require climber.stance.lean() == 0
+  claim if climber.outcome(:rest) returns rest {
+    rest is some(outcome)
+      and is_rested(climber.stance.holds.left_hand, climber.grip.left, outcome.cost.left)
+      and is_rested(climber.stance.holds.right_hand, climber.grip.right, outcome.cost.right)
+  }
+}
+
+spec fn is_rested(hold: Hold, grip: Int, cost: Int) -> Bool {
+  not hold.kind.is_big or cost < 0 or (cost == 0 and grip == full_grip)
+}
