@@ -1,6 +1,7 @@
-// Holds and stances that several modules' tests use.
+// Holds, stances and walls that several modules' tests use.
 import ./body { Limbs }
 import ./holds { Hold, Kind, Point }
+import ./wall { Wall }
 
 pub fn hold(x: Int, y: Int, kind: Kind = :jug) -> Hold { Hold { at: Point { x, y }, kind } }
 
@@ -12,4 +13,16 @@ pub fn upright(hands: Kind = :jug, feet: Kind = :jug) -> Limbs<Hold> {
     left_foot: hold(80, 20, feet),
     right_foot: hold(120, 20, feet),
   }
+}
+
+// Two columns of holds, with a rung every 35 cm, that starts `upright` and ends in a top hold.
+pub fn ladder(rungs: Int, kind: Kind) -> Wall {
+  var all = List<Hold>()
+  for rung in 0..rungs {
+    for x in [80, 120] { all.push(hold(x, 20 + 35 * rung, kind)) }
+  }
+
+  all.push(hold(100, 35 * rungs + 35, :top))
+  start = body.settle(upright(kind, kind)) else panic("the body fits")
+  Wall { width: 200, height: 35 * rungs + 70, holds: all, start }
 }
