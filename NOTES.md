@@ -1,7 +1,7 @@
 # Notes
 
 ## Open questions about the spec
-- Does the player steer the body? The spec's keys only move hands and feet, so the body places itself, as nearly over the feet as the four limbs allow.
+- Does the player steer the body? The spec's keys only move hands and feet, so the body places itself, as near the middle of its four holds as the limbs allow.
 - Does "never ends in a fall" reach past the move itself? A move that holds, but leaves only moves that fall, is shown as a dead end and not as safe. The preview looks no further ahead than that, since pacing the fingers is the puzzle.
 
 ## Rules that must always hold

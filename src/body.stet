@@ -61,7 +61,7 @@ pub type Stance { pub readonly holds: Limbs<Hold>, pub readonly hips: Point }
   // The hands are on holds that hands can use.
   claim @holds.left_hand.kind.strain is not none and @holds.right_hand.kind.strain is not none
 
-// Places the body on these holds, as nearly over the feet as all four limbs allow. Returns none if
+// Places the body on these holds, as near their middle as all four limbs allow. Returns none if
 // no body fits them.
 pub fn settle(holds: Limbs<Hold>) -> Stance? {
   claim if result is some(stance) { stance.holds == holds }
@@ -125,10 +125,12 @@ fn hip_bounds(holds: Limbs<Hold>) -> (Point, Point) {
   (low, high)
 }
 
-// Being near the middle of the feet comes first, since that also gives the least lean.
+// The body hangs in the middle of its four holds, so hands that are off to one side pull it away
+// from the feet. Its height only matters after that.
 fn awkwardness(hips: Point, holds: Limbs<Hold>) -> (Int, Int) {
   (left, right) = (holds.left_foot.at, holds.right_foot.at)
-  ((2 * hips.x - left.x - right.x).abs(), (2 * (hips.y - easy_height) - left.y - right.y).abs())
+  sideways = 4 * hips.x - left.x - right.x - holds.left_hand.at.x - holds.right_hand.at.x
+  (sideways.abs(), (2 * (hips.y - easy_height) - left.y - right.y).abs())
 }
 
 fn best_hips(holds: Limbs<Hold>) -> Point? {

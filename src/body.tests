@@ -1,8 +1,13 @@
 import ./fixtures { hold, upright }
 
-test "the body stands over the middle of the feet when it can" {
+test "the body stands over the feet when the hands are above them" {
   stance = settle(upright()) else panic("it fits")
   expect stance.hips == Point { x: 100, y: 85 } and stance.lean() == 0
+}
+
+test "hands that are off to one side draw the body after them" {
+  stance = settle(Limbs { ..upright(), left_hand: hold(140, 160), right_hand: hold(180, 160) })
+  expect stance?.hips.x == 130 and stance?.lean() == 10
 }
 
 test "a far hand pulls the body out past the feet" {
@@ -45,9 +50,9 @@ type Nudge = Int where -70 <= it <= 70
 
 fn distance(a: Point, x: Int, y: Int) -> F64 { F64((a.x - x).pow(2) + (a.y - y).pow(2)).sqrt() }
 
-// Tries every place for the hips, and returns the least lean of those that fit.
-fn least_lean(hands: [Point; 2], feet: [Point; 2]) -> Int? {
-  var leans = List<Int>()
+// Tries every place for the hips, and returns the x of each that fits.
+fn possible_hips(hands: [Point; 2], feet: [Point; 2]) -> List<Int> {
+  var columns = List<Int>()
   for x in -100..=300 by 5 {
     for y in -100..=300 by 5 {
       fits = distance(hands[0], x - 15, y + 50) <= 65.0
@@ -56,16 +61,14 @@ fn least_lean(hands: [Point; 2], feet: [Point; 2]) -> Int? {
         and distance(feet[1], x + 10, y) <= 85.0
         and hands.all(hand => hand.y >= y)
         and feet.all(foot => foot.y <= y - 25)
-      if fits {
-        leans.push(max(0, max(min(feet[0].x, feet[1].x) - x, x - max(feet[0].x, feet[1].x))))
-      }
+      if fits { columns.push(x) }
     }
   }
 
-  leans.min()
+  columns
 }
 
-test "it finds a stance whenever there is one, with the least lean" (
+test "it finds a stance whenever there is one, nearest the middle" (
   xs: [Nudge; 4],
   ys: [Nudge; 4],
 ) {
@@ -78,6 +81,8 @@ test "it finds a stance whenever there is one, with the least lean" (
 
   (hands, feet) = ([on.left_hand.at, on.right_hand.at], [on.left_foot.at, on.right_foot.at])
   is_tangled = hands[0].x > hands[1].x + 20 or feet[0].x > feet[1].x + 20
-  expect settle(on).map(stance => stance.lean().abs())
-    == if is_tangled { none } else { least_lean(hands, feet) }
+  total = hands.sum(hand => hand.x) + feet.sum(foot => foot.x)
+  nearest = possible_hips(hands, feet).map(x => (4 * x - total).abs()).min()
+  expect settle(on).map(stance => (4 * stance.hips.x - total).abs())
+    == if is_tangled { none } else { nearest }
 }
