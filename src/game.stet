@@ -1,0 +1,144 @@
+// One attempt at a route: choosing a move, previewing it, making it and taking it back. This module
+// knows nothing about the screen.
+import ./body { Limb, Stance }
+import ./climb { Climber, Fall, Hands, Move }
+import ./holds { Hold }
+import ./setter { Route }
+
+// `stuck` is a limb that was picked and has nowhere to go.
+pub type Choice = nothing | stuck(Limb) | move(Move)
+
+// A `dead_end` holds, but every move after it is a fall.
+pub type Verdict = safe | dead_end | falls(Fall)
+
+pub data Preview { stance: Stance, cost: Hands, verdict: Verdict }
+
+// The stance that the climber was trying for, and what went wrong.
+pub data Mishap { stance: Stance, cost: Hands, fall: Fall }
+
+// After a fall, `climber` is still as it was before that move.
+pub type Game {
+  pub readonly route: Route,
+  pub readonly climber: Climber,
+  pub readonly past: List<Climber> = [],
+  pub readonly choice: Choice = :nothing,
+  pub readonly mishap: Mishap? = none,
+}
+
+pub fn Game.new(take route: Route) -> Game {
+  climber = Climber.new(route.wall.start)
+  Game { route, climber }
+}
+
+pub fn Game.is_won(self) -> Bool {
+  claim result
+    == (@climber.stance.holds.left_hand.kind is :top
+      and @climber.stance.holds.right_hand.kind is :top)
+
+  @climber.has_topped_out()
+}
+
+pub fn Game.is_over(self) -> Bool { @is_won() or @mishap is not none }
+
+pub fn Game.picked_limb(self) -> Limb? {
+  match @choice {
+    :stuck(limb) | :move(:reach(limb, _)) => limb
+    :nothing | :move(:rest) => none
+  }
+}
+
+// The holds that the picked limb can reach.
+pub fn Game.targets(self) -> List<Hold> {
+  limb = @picked_limb() else return []
+  @route.wall.targets(@climber, limb)
+}
+
+// Aims a limb at its highest hold, or at the next one if it's already picked.
+pub fn Game.pick(edit self, limb: Limb) {
+  if @is_over() { return }
+  if @picked_limb() == limb { return @cycle(1) }
+  highest = @route.wall.targets(@climber, limb).first()
+  @choice = if highest is some(hold) { :move(:reach(limb, hold)) } else { :stuck(limb) }
+}
+
+// Moves the aim down the list of targets, or up it if `steps` is negative, and wraps at the ends.
+pub fn Game.cycle(edit self, steps: Int) {
+  :move(:reach(limb, hold)) = @choice else return
+  targets = @targets()
+  index = targets.find(hold) else panic("a limb is only aimed at one of its targets")
+  @choice = :move(:reach(limb, targets[(index + steps).floor_mod(targets.size)]))
+}
+
+pub fn Game.pick_rest(edit self) {
+  if not @is_over() { @choice = :move(:rest) }
+}
+
+pub fn Game.cancel(edit self) { @choice = :nothing }
+
+// What `commit` would do. It's none if no move is chosen.
+pub fn Game.preview(self) -> Preview? {
+  :move(move) = @choice else return none
+  outcome = try @climber.outcome(move)
+  verdict: Verdict = match outcome.ending {
+    :fell(fall) => :falls(fall)
+    :held(next) => if @is_dead_end(next) { :dead_end } else { :safe }
+  }
+
+  Preview { stance: outcome.stance, cost: outcome.cost, verdict }
+}
+
+fn Game.is_dead_end(self, climber: Climber) -> Bool {
+  not climber.has_topped_out() and @route.wall.safe_moves(climber).is_empty()
+}
+
+// Makes the chosen move, even if it's a fall.
+pub fn Game.commit(edit self) {
+  // Unless the preview showed a fall, there's none, and the move goes just as it was shown.
+  claim if (old self).preview() is some(shown) and shown.verdict is not :falls(_) {
+    @mishap is none
+      and @climber.stance == shown.stance
+      and @climber.grip.left == old @climber.grip.left - shown.cost.left
+      and @climber.grip.right == old @climber.grip.right - shown.cost.right
+  }
+
+  // A fall that was shown happens, for the reason that was shown.
+  claim if (old self).preview() is some(shown) and shown.verdict is :falls(fall) {
+    @mishap?.fall == fall
+  }
+
+  // Nothing happens without a preview.
+  claim if (old self).preview() is none { identical(self, old self) }
+
+  :move(move) = @choice else return
+  outcome = @climber.outcome(move) else return
+  @choice = :nothing
+  match outcome.ending {
+    :fell(fall) => @mishap = Mishap { stance: outcome.stance, cost: outcome.cost, fall }
+    :held(next) => {
+      @past.push(@climber)
+      (@climber, @mishap) = (next, none)
+    }
+  }
+}
+
+// Takes back the last move, whether it held or fell.
+pub fn Game.rewind(edit self) {
+  @choice = :nothing
+  if @mishap is not none {
+    @mishap = none
+  } else if @past.pop() is some(earlier) {
+    @climber = earlier
+  }
+}
+
+// Rewinding puts everything back as it was before the move was chosen.
+pub proof fn rewind_undoes_commit(game: Game) {
+  require game.mishap is none and game.preview() is not none
+  claim identical(committed_and_rewound(game), Game { ..game, choice: :nothing })
+}
+
+fn committed_and_rewound(take game: Game) -> Game {
+  game.commit()
+  game.rewind()
+  game
+}

@@ -1,0 +1,90 @@
+import random
+import ./setter { Grade }
+
+fn Game.play(edit self, move: Move) {
+  match move {
+    :rest => @pick_rest()
+    :reach(limb, hold) => {
+      @pick(limb)
+      @cycle(@targets().find(hold) else panic("the hold isn't offered"))
+    }
+  }
+
+  @commit()
+}
+
+test "the setter's line can be played, is shown as safe, and wins only at its end" {
+  route = setter.set_route(1, each(Grade.all))
+  var game = Game.new(route)
+  for move in route.line {
+    expect not game.is_over()
+    expect Game { ..game, choice: :move(move) }.preview()?.verdict == :safe
+    game.play(move)
+  }
+
+  expect game.is_won()
+  game.pick(:left_hand)
+  game.pick_rest()
+  expect game.preview() is none
+}
+
+test "picking a limb again goes through its holds, and comes back round" {
+  var game = Game.new(setter.set_route(1, :easy))
+  game.pick(:right_hand)
+  targets = game.targets()
+  expect targets.size > 1
+  for hold in targets + [targets[0]] {
+    expect game.choice == :move(:reach(:right_hand, hold))
+    game.pick(:right_hand)
+  }
+
+  game.cycle(-2)
+  expect game.choice == :move(:reach(:right_hand, targets[targets.size - 1]))
+}
+
+test "hanging on a small hold comes to a dead end, and then a fall that can be rewound" {
+  var game = Game.new(setter.set_route(1, :extreme)), verdicts = List<Verdict>()
+  for move in copy game.route.line[..8] { game.play(move) }
+  while game.mishap is none {
+    game.pick_rest()
+    verdicts.push(game.preview()?.verdict else panic("a rest is always possible"))
+    game.commit()
+  }
+
+  [.., :dead_end, :falls(:fingers_gave_out(_))] = verdicts else panic("it went {verdicts}")
+  game.pick(:left_foot)
+  expect game.choice == :nothing
+
+  for _ in 0..100 { game.rewind() }
+  expect game.climber == Climber.new(game.route.wall.start) and not game.is_over()
+}
+
+test "random play from all along the route keeps to the preview" {
+  route = setter.set_route(2, each(Grade.all))
+  var rng = random.new(1), along = Game.new(route), falls = 0
+  for move in route.line {
+    var game = copy along
+    for _ in 0..200 {
+      before = game
+      match rng.below(10) {
+        0 => game.rewind()
+        1 => game.pick_rest()
+        2..=6 => game.pick(Limb.all[rng.below(4)])
+        else => {
+          game.commit()
+          shown = before.preview() else continue
+          can_go_on = game.is_won() or not route.wall.safe_moves(game.climber).is_empty()
+          expect (shown.verdict is :safe) == (game.mishap is none and can_go_on)
+          if game.mishap is not none { falls += 1 }
+        }
+      }
+
+      expect Limb.all.all(limb => route.wall.holds.has(game.climber.stance.holds.of(limb)))
+      expect (game.choice is :move(_)) == (game.preview() is not none)
+    }
+
+    along.play(move)
+  }
+
+  expect falls > 0
+}
