@@ -6,20 +6,26 @@ import io
 import screen_io { ScreenIo }
 import terminal
 import extra/term_ui as ui
+import ./game { Game }
+import ./setter { Grade }
 import ./view
 
 // A turn-based climbing puzzle.
-data Options is cli.Cli {}
+data Options {
+  grade: Grade = :easy,  // how hard the wall is
+  seed: Int?,            // climb the wall with this number, and not a random one
+}
+
+Options is cli.Cli { grade as "-g --grade", seed as "-s --seed" }
 
 // How long the program has to finish after a signal such as SIGTERM.
 const time_to_stop = 5s
 
 // Takes over the terminal, runs the view until it ends, and then puts the terminal back.
-fn run_on_screen() -> ui.Ending {
+fn run_on_screen(edit game: Game) -> ui.Ending {
   (ending, received) = terminal.full_screen(time_to_stop, screen => with ScreenIo = screen.io() {
-    var no_state = false
-    ui.run(edit no_state, (edit _draft, edit provider) => with ui.View = edit provider {
-      view.show()
+    ui.run(edit game, (edit draft, edit provider) => with ui.View = edit provider {
+      view.show(edit draft)
     })
   })
 
@@ -29,8 +35,11 @@ fn run_on_screen() -> ui.Ending {
 }
 
 fn main() -> u8 {
-  _ = cli.read<Options>("one-hold") catch e { return cli.report(e) }
-  ending = run_on_screen() catch e { return io.report(1, "one-hold: can't use the terminal: {e}") }
+  options = cli.read<Options>("one-hold") catch e { return cli.report(e) }
+  var game = Game.new(setter.set_route(options.seed else setter.random_seed(), options.grade))
+  ending = run_on_screen(edit game) catch e {
+    return io.report(1, "one-hold: can't use the terminal: {e}")
+  }
 
   match ending {
     :quit => 0

@@ -38,6 +38,9 @@ const start_height = 160
 // How far below the hands the feet usually are.
 const foot_lag = 125
 
+// Seeds are kept short, so that a wall is easy to note down and come back to.
+pub fn random_seed() -> Int { Random.below(1_000_000) }
+
 // Most walls are thrown away, but it seldom takes more than a dozen tries.
 pub fn set_route(seed: Int, grade: Grade) -> Route {
   var rng = random.stream(seed, Int(grade))

@@ -1,0 +1,117 @@
+// Draws the wall, the climber and the move that's being previewed.
+import extra/tui { Color, Frame, Style }
+import ./body { Limb, Stance }
+import ./camera { Camera, Sketch }
+import ./game { Game, Verdict }
+import ./holds { Hold, Kind, Point }
+import ./pose { Pose, Spot }
+import ./wall { Wall }
+
+const rock: Color = :numbered(235)
+
+// Room beside the wall for the height marks.
+const ruler_columns = 3
+
+pub table kind_color(kind: Kind) -> Color {
+  :top    => :numbered(220)
+  :jug    => :numbered(77)
+  :sloper => :numbered(141)
+  :edge   => :numbered(75)
+  :crimp  => :numbered(209)
+  :chip   => :numbered(137)
+}
+
+pub table verdict_color(verdict: Verdict) -> Color {
+  :safe     => :green
+  :dead_end => :yellow
+  :falls(_) => :red
+}
+
+fn on_rock(color: Color) -> Style { Style { color, background: rock } }
+
+pub fn draw(edit frame: Frame, game: Game, figure: Pose) {
+  wall = game.route.wall
+  fitted = Camera.new(wall, frame.columns - ruler_columns, frame.rows, figure.torso(up: 50).y)
+  camera = Camera { ..fitted, left: fitted.left + ruler_columns }
+  draw_rock(edit frame, camera, wall)
+
+  preview = game.preview()
+  if preview is some(shown) and game.choice != :move(:rest) {
+    draw_figure(edit frame, camera, Pose.of(shown.stance), on_rock(:numbered(241)), none)
+  }
+
+  if not game.is_over() {
+    draw_plumb_line(edit frame, camera, preview?.stance else game.climber.stance)
+  }
+
+  draw_figure(edit frame, camera, figure, on_rock(:numbered(231)), game.picked_limb())
+  draw_holds(edit frame, camera, game)
+}
+
+fn spot(point: Point) -> Spot { Spot { x: F64(point.x), y: F64(point.y) } }
+
+fn draw_rock(edit frame: Frame, camera: Camera, wall: Wall) {
+  (right, top) = camera.cell(spot(Point { x: wall.width, y: wall.height }))
+  for row in max(top, 0)..min(camera.ground, frame.rows) {
+    frame.put(camera.left, row, " ".repeat(right - camera.left), on_rock(:usual))
+  }
+
+  frame.put(camera.left, camera.ground, "▀".repeat(right - camera.left), Style {
+    color: :numbered(94),
+  })
+
+  for meters in 1..=wall.height / 100 {
+    (_, row) = camera.cell(spot(Point { x: 0, y: 100 * meters }))
+    frame.put(camera.left - ruler_columns, row, "{meters}m", Style { dim: true })
+  }
+}
+
+// A dotted line from the center of gravity down to the feet, which is red if it misses them.
+fn draw_plumb_line(edit frame: Frame, camera: Camera, stance: Stance) {
+  lowest_foot = min(stance.holds.left_foot.at.y, stance.holds.right_foot.at.y)
+  style = on_rock(if stance.lean() == 0 { :numbered(71) } else { :numbered(203) })
+  var sketch = Sketch.new(camera)
+  sketch.line(
+    spot(stance.hips),
+    spot(Point { x: stance.hips.x, y: lowest_foot }),
+    style,
+    spacing: 2,
+  )
+  sketch.paint(edit frame)
+}
+
+fn draw_figure(edit frame: Frame, camera: Camera, figure: Pose, style: Style, picked: Limb?) {
+  var sketch = Sketch.new(camera)
+  for limb in Limb.all {
+    limb_style = if limb == picked { on_rock(:numbered(51)) } else { style }
+    sketch.line(figure.root(limb), figure.joint(limb), limb_style)
+    sketch.line(figure.joint(limb), figure.tip(limb), limb_style)
+  }
+
+  sketch.line(figure.root(:left_hand), figure.root(:right_hand), style)
+  sketch.line(figure.root(:left_foot), figure.root(:right_foot), style)
+  sketch.line(figure.torso(), figure.torso(up: 58), style)
+  sketch.ring(figure.torso(up: 68), 9.0, style)
+  sketch.paint(edit frame)
+}
+
+// Holds that the picked limb can reach are highlighted, and its aim is in brackets.
+fn draw_holds(edit frame: Frame, camera: Camera, game: Game) {
+  targets = game.targets()
+  for hold in game.route.wall.holds {
+    (column, row) = camera.cell(spot(hold.at))
+    style = Style { ..on_rock(kind_color(hold.kind)), bold: true, reverse: targets.has(hold) }
+    frame.put(column, row, hold.kind.glyph, style)
+  }
+
+  if game.choice is :move(:reach(_, hold)) and game.preview() is some(shown) {
+    enclose(edit frame, camera, hold, "[", "]", verdict_color(shown.verdict))
+  }
+}
+
+fn enclose(edit frame: Frame, camera: Camera, hold: Hold, before: Str, after: Str, color: Color) {
+  (column, row) = camera.cell(spot(hold.at))
+  style = Style { ..on_rock(color), bold: true }
+  frame.put(column - 1, row, before, style)
+  frame.put(column + 1, row, after, style)
+}
