@@ -1,8 +1,81 @@
-// A Session runs the view with no terminal.
-import ./setter
+// These tests play as a person does, by typing keys and reading the screen.
+import random
+import ./climb
+import ./setter { Grade }
 
-test "the legend explains every kind of hold" {
-  var session = ui.Session.new((80, 24)), game = Game.new(setter.set_route(1, :easy))
-  frame = session.render((edit provider) => with ui.View = edit provider { show(edit game) })
-  for kind in Kind.all { expect frame.text().contains("{kind.glyph} {kind.name}") }
+type Player { game: Game, session: ui.Session }
+
+fn Player.new(seed: Int, grade: Grade) -> Player {
+  Player { game: Game.new(setter.set_route(seed, grade)), session: ui.Session.new((80, 24)) }
+}
+
+// Returns the text on the screen after these keys.
+fn Player.press(edit self, keys: Str) -> ignorable Text {
+  @session.send_keys(keys)
+  @session.render((edit provider) => with ui.View = edit provider { show(edit @game) }).text()
+}
+
+fn Player.play(edit self, move: climb.Move) {
+  key = if move is :reach(limb, _) { limb_key(limb) } else { 'r' }
+  for _ in 0..30 {
+    if @game.choice != :move(move) { @press("{key}") }
+  }
+
+  expect @game.choice == :move(move)
+  @press("\r")
+}
+
+test "the keys pick a limb, aim it both ways, and cancel" {
+  var player = Player.new(1, :easy)
+  expect player.press("j").contains("right hand to") and player.press("").contains(" 1/")
+  expect player.press("\x1b[C").contains(" 2/")
+  expect player.press("\x1b[D").contains(" 1/")
+  expect player.press("f").contains("left hand")
+  expect player.press("v").contains("left foot")
+  expect player.press("n").contains("right foot")
+  expect player.press("\x1b").contains("Pick a hand")
+  expect player.press("\r").contains("0 moves")
+}
+
+test "a route can be climbed with the keys" {
+  var player = Player.new(4, :moderate)
+  for move in copy player.game.route.line {
+    expect not player.press("").contains("TOPPED OUT")
+    player.play(move)
+  }
+
+  expect player.press("").contains("TOPPED OUT")
+}
+
+// The grip that each bar says will be left, which is the last number on its line.
+fn shown_grips(screen: Str) -> List<Int> {
+  [5, 7].map(row => screen.lines()[row].words().last()?.to_int() else panic("no grip in {screen}"))
+}
+
+test "the screen's preview is honest, and rewinding brings the same screen back" {
+  set_time_limit(120s)
+  var player = Player.new(5, each(Grade.hard, Grade.extreme)), rng = random.new(1)
+  var seen = Set<Text>()
+  for move in copy player.game.route.line {
+    (before, moves_made) = (player.press(""), player.game.past.size)
+    for _ in 0..10 {
+      preview = player.press(rng.choice(["f", "ff", "j", "jj", "v", "vv", "n", "nn", "r"]) else "")
+      word = ["SAFE", "DEAD END", "FALL"].first_where(each => preview.contains(each)) else continue
+      seen.add(word)
+      after = player.press("\r")
+      expect after.contains("YOU FELL") == (word == "FALL")
+      if word == "FALL" {
+        expect after.contains("Your ") and after.contains("Press u to rewind.")
+        player.press("u")
+      } else {
+        grip = player.game.climber.grip
+        expect shown_grips(preview) == [grip.left, grip.right]
+      }
+    }
+
+    expect player.press("u".repeat(player.game.past.size - moves_made) + "\x1b") == before
+    player.play(move)
+  }
+
+  expect seen.size == 3
 }
