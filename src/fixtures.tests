@@ -1,6 +1,7 @@
-// Holds, stances and walls that several modules' tests use.
+// Holds, walls and routes that several modules' tests use.
 import ./body { Limbs }
 import ./holds { Hold, Kind, Point }
+import ./setter { Route }
 import ./wall { Wall }
 
 pub fn hold(x: Int, y: Int, kind: Kind = :jug) -> Hold { Hold { at: Point { x, y }, kind } }
@@ -25,4 +26,11 @@ pub fn ladder(rungs: Int, kind: Kind) -> Wall {
   all.push(hold(100, 35 * rungs + 35, :top))
   start = body.settle(upright(kind, kind)) else panic("the body fits")
   Wall { width: 200, height: 35 * rungs + 70, holds: all, start }
+}
+
+// A route of crimps, whose top is in reach from the start.
+pub fn short_route() -> Route {
+  top = hold(100, 210, :top)
+  Route.checked(0, :easy, ladder(5, :crimp), [:reach(:left_hand, top), :reach(:right_hand, top)])
+    else panic("that line climbs it")
 }

@@ -1,4 +1,5 @@
 import random
+import ./fixtures
 import ./setter { Grade }
 
 fn Game.play(edit self, move: Move) {
@@ -43,15 +44,16 @@ test "picking a limb again goes through its holds, and comes back round" {
 }
 
 test "hanging on a small hold comes to a dead end, and then a fall that can be rewound" {
-  var game = Game.new(setter.set_route(1, :extreme)), verdicts = List<Verdict>()
-  for move in copy game.route.line[..8] { game.play(move) }
+  var game = Game.new(fixtures.short_route()), verdicts = List<Verdict>()
   while game.mishap is none {
     game.pick_rest()
     verdicts.push(game.preview()?.verdict else panic("a rest is always possible"))
     game.commit()
   }
 
-  [.., :dead_end, :falls(:fingers_gave_out(_))] = verdicts else panic("it went {verdicts}")
+  // Each rest takes 7 grip, which leaves 2 after the 14th.
+  expect verdicts
+    == List.filled(13, Verdict.safe) + [:dead_end, :falls(:fingers_gave_out(:left_hand))]
   game.pick(:left_foot)
   expect game.choice == :nothing
 

@@ -27,8 +27,8 @@ pub fn show(game: Game) {
   ui.column(width: :fixed(width), gap: 1, () => {
     ui.column(() => heading(game))
     ui.column(() => {
-      hand("Left hand", stance.holds.left_hand, game.climber.grip.left, cost.left)
-      hand("Right hand", stance.holds.right_hand, game.climber.grip.right, cost.right)
+      hand(:left_hand, stance.holds.left_hand, game.climber.grip.left, cost.left)
+      hand(:right_hand, stance.holds.right_hand, game.climber.grip.right, cost.right)
     })
 
     ui.column(() => balance(stance))
@@ -49,6 +49,8 @@ fn heading(game: Game) {
 
 fn meters(cm: Int) -> Text { "{cm / 100}.{cm % 100 / 10}" }
 
+fn capitalized(words: Str) -> Text { words[..1].upper_ascii() + words[1..] }
+
 fn hold_run(hold: Hold) -> Run {
   Run {
     text: "{hold.kind.glyph} {hold.kind.name}",
@@ -57,8 +59,8 @@ fn hold_run(hold: Hold) -> Run {
 }
 
 // The bar is solid for grip that's kept, and shaded for what the move would take or give back.
-fn hand(title: Str, hold: Hold, grip: Int, cost: Int) {
-  ui.styled_text([Run { text: title.pad_end(11) }, hold_run(hold)])
+fn hand(limb: Limb, hold: Hold, grip: Int, cost: Int) {
+  ui.styled_text([Run { text: capitalized(limb.title).pad_end(11) }, hold_run(hold)])
   after = max(grip - cost, 0)
   (kept, most) = (bar_length(min(grip, after)), bar_length(max(grip, after)))
   color: Color = if after > 50 { :green } else if after > 20 { :yellow } else { :red }
@@ -123,7 +125,7 @@ fn status(game: Game, preview: Preview?) {
       targets = game.targets()
       index = targets.find(hold) else panic("a limb is only aimed at one of its targets")
       ui.styled_text([
-        Run { text: "{limb.title} to " },
+        Run { text: "{capitalized(limb.title)} to " },
         hold_run(hold),
         Run { text: " {index + 1}/{targets.size}", style: dim },
       ])

@@ -9,6 +9,8 @@ import ./wall { Wall }
 
 const rock: Color = :numbered(235)
 
+const picked_color: Color = :numbered(51)
+
 // Room beside the wall for the height marks.
 const ruler_columns = 3
 
@@ -35,16 +37,15 @@ pub fn draw(edit frame: Frame, game: Game, figure: Pose) {
   camera = Camera { ..fitted, left: fitted.left + ruler_columns }
   draw_rock(edit frame, camera, wall)
 
-  preview = game.preview()
-  if preview is some(shown) and game.choice != :move(:rest) {
-    draw_figure(edit frame, camera, Pose.of(shown.stance), on_rock(:numbered(241)), none)
+  if game.choice is :move(:reach(limb, hold)) {
+    draw_dotted(edit frame, camera, game.climber.stance.holds.of(limb).at, hold.at, picked_color)
   }
 
   if not game.is_over() {
-    draw_plumb_line(edit frame, camera, preview?.stance else game.climber.stance)
+    draw_plumb_line(edit frame, camera, game.preview()?.stance else game.climber.stance)
   }
 
-  draw_figure(edit frame, camera, figure, on_rock(:numbered(231)), game.picked_limb())
+  draw_figure(edit frame, camera, figure, game.picked_limb())
   draw_holds(edit frame, camera, game)
 }
 
@@ -69,21 +70,21 @@ fn draw_rock(edit frame: Frame, camera: Camera, wall: Wall) {
 // A dotted line from the center of gravity down to the feet, which is red if it misses them.
 fn draw_plumb_line(edit frame: Frame, camera: Camera, stance: Stance) {
   lowest_foot = min(stance.holds.left_foot.at.y, stance.holds.right_foot.at.y)
-  style = on_rock(if stance.lean() == 0 { :numbered(71) } else { :numbered(203) })
+  color: Color = if stance.lean() == 0 { :numbered(71) } else { :numbered(203) }
+  draw_dotted(edit frame, camera, stance.hips, Point { x: stance.hips.x, y: lowest_foot }, color)
+}
+
+fn draw_dotted(edit frame: Frame, camera: Camera, from: Point, to: Point, color: Color) {
   var sketch = Sketch.new(camera)
-  sketch.line(
-    spot(stance.hips),
-    spot(Point { x: stance.hips.x, y: lowest_foot }),
-    style,
-    spacing: 2,
-  )
+  sketch.line(spot(from), spot(to), on_rock(color), spacing: 3)
   sketch.paint(edit frame)
 }
 
-fn draw_figure(edit frame: Frame, camera: Camera, figure: Pose, style: Style, picked: Limb?) {
+fn draw_figure(edit frame: Frame, camera: Camera, figure: Pose, picked: Limb?) {
+  style = on_rock(:numbered(231))
   var sketch = Sketch.new(camera)
   for limb in Limb.all {
-    limb_style = if limb == picked { on_rock(:numbered(51)) } else { style }
+    limb_style = if limb == picked { on_rock(picked_color) } else { style }
     sketch.line(figure.root(limb), figure.joint(limb), limb_style)
     sketch.line(figure.joint(limb), figure.tip(limb), limb_style)
   }
@@ -95,12 +96,22 @@ fn draw_figure(edit frame: Frame, camera: Camera, figure: Pose, style: Style, pi
   sketch.paint(edit frame)
 }
 
-// Holds that the picked limb can reach are highlighted, and its aim is in brackets.
+// Holds in use are filled in, those that the picked limb can reach are underlined, and its aim is
+// in brackets. None of that depends on color.
 fn draw_holds(edit frame: Frame, camera: Camera, game: Game) {
   targets = game.targets()
   for hold in game.route.wall.holds {
     (column, row) = camera.cell(spot(hold.at))
-    style = Style { ..on_rock(kind_color(hold.kind)), bold: true, reverse: targets.has(hold) }
+    is_held = Limb.all.any(limb => game.climber.stance.holds.of(limb) == hold)
+    is_target = targets.has(hold)
+    style = Style {
+      color: kind_color(hold.kind),
+      background: if is_target { :numbered(23) } else { rock },
+      bold: true,
+      underline: is_target,
+      reverse: is_held and game.mishap is none,
+    }
+
     frame.put(column, row, hold.kind.glyph, style)
   }
 

@@ -31,6 +31,11 @@ pub type Route {
   // Every route can be climbed under the player's rules.
   claim @wall.is_climbed_by(@line)
 
+// Returns none unless the line climbs the wall.
+pub fn Route.checked(seed: Int, grade: Grade, take wall: Wall, take line: List<Move>) -> Route? {
+  if wall.is_climbed_by(line) { Route { seed, grade, wall, line } } else { none }
+}
+
 const width = 440
 const margin = 20
 const start_height = 160
@@ -50,7 +55,7 @@ pub fn set_route(seed: Int, grade: Grade) -> Route {
     start = Climber.new(wall.start)
     line = finder.find_line(wall, start, reserve: least) else continue
     if finder.find_line(wall, start, reserve: most) is not none { continue }
-    if wall.is_climbed_by(line) { return Route { seed, grade, wall, line } }
+    return Route.checked(seed, grade, wall, line) else panic("the finder's line doesn't climb")
   }
 }
 
@@ -58,8 +63,8 @@ fn scatter(edit rng: Rng, grade: Grade) -> Wall {
   path = winding_path(edit rng, grade)
   (first, last) = (path[0], path[path.size - 1])
   start = Limbs {
-    left_hand: Hold { at: Point { x: first.x - 20, y: first.y }, kind: :jug },
-    right_hand: Hold { at: Point { x: first.x + 20, y: first.y }, kind: :jug },
+    left_hand: Hold { at: Point { x: first.x - 30, y: first.y }, kind: :jug },
+    right_hand: Hold { at: Point { x: first.x + 30, y: first.y }, kind: :jug },
     left_foot: Hold { at: Point { x: first.x - 20, y: 20 }, kind: :chip },
     right_foot: Hold { at: Point { x: first.x + 20, y: 20 }, kind: :chip },
   }
@@ -87,7 +92,7 @@ fn scatter(edit rng: Rng, grade: Grade) -> Wall {
   }
 
   // Stray holds make for false trails, and sometimes for a shortcut.
-  for _ in 0..grade.top / 40 {
+  for _ in 0..grade.top / 14 {
     at = Point { x: rng.below(width), y: rng.below(grade.top) }
     kind = if rng.chance(0.3) { Kind.chip } else { small_kind(edit rng, grade) }
     _ = place(edit holds, Hold { at, kind }, grade)

@@ -27,12 +27,12 @@ fn Player.play(edit self, move: climb.Move) {
 
 test "the keys pick a limb, aim it both ways, and cancel" {
   var player = Player.new(1, :easy)
-  expect player.press("j").contains("right hand to") and player.press("").contains(" 1/")
+  expect player.press("j").contains("Right hand to") and player.press("").contains(" 1/")
   expect player.press("\x1b[C").contains(" 2/")
   expect player.press("\x1b[D").contains(" 1/")
-  expect player.press("f").contains("left hand")
-  expect player.press("v").contains("left foot")
-  expect player.press("n").contains("right foot")
+  expect player.press("f").contains("Left hand to")
+  expect player.press("v").contains("Left foot to")
+  expect player.press("n").contains("Right foot to")
   expect player.press("\x1b").contains("Pick a hand")
   expect player.press("\r").contains("0 moves")
 }
