@@ -22,6 +22,12 @@ pub type Climber { pub readonly stance: Stance, pub readonly grip: Hands }
 
 pub type Fall = slipped(limb: Limb) | fingers_gave_out(hand: Limb)
 
+pub fn Fall.limb(self) -> Limb {
+  match self {
+    :slipped(limb) | :fingers_gave_out(limb) => limb
+  }
+}
+
 pub type Ending = held(Climber) | fell(Fall)
 
 // `cost` is the grip that each hand loses, which is negative if it recovers.

@@ -6,9 +6,8 @@ import io
 import screen_io { ScreenIo }
 import terminal
 import extra/term_ui as ui
-import ./game { Game }
 import ./setter { Grade }
-import ./view
+import ./view { App }
 
 // A turn-based climbing puzzle.
 data Options {
@@ -22,9 +21,9 @@ Options is cli.Cli { grade as "-g --grade", seed as "-s --seed" }
 const time_to_stop = 5s
 
 // Takes over the terminal, runs the view until it ends, and then puts the terminal back.
-fn run_on_screen(edit game: Game) -> ui.Ending {
+fn run_on_screen(edit app: App) -> ui.Ending {
   (ending, received) = terminal.full_screen(time_to_stop, screen => with ScreenIo = screen.io() {
-    ui.run(edit game, (edit draft, edit provider) => with ui.View = edit provider {
+    ui.run(edit app, (edit draft, edit provider) => with ui.View = edit provider {
       view.show(edit draft)
     })
   })
@@ -36,8 +35,8 @@ fn run_on_screen(edit game: Game) -> ui.Ending {
 
 fn main() -> u8 {
   options = cli.read<Options>("one-hold") catch e { return cli.report(e) }
-  var game = Game.new(setter.set_route(options.seed else setter.random_seed(), options.grade))
-  ending = run_on_screen(edit game) catch e {
+  var app = App.new(setter.set_route(options.seed else setter.random_seed(), options.grade))
+  ending = run_on_screen(edit app) catch e {
     return io.report(1, "one-hold: can't use the terminal: {e}")
   }
 

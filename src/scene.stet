@@ -45,6 +45,7 @@ pub fn draw(edit frame: Frame, game: Game, figure: Pose) {
     draw_plumb_line(edit frame, camera, game.preview()?.stance else game.climber.stance)
   }
 
+  if game.mishap is not none { draw_rope(edit frame, camera, wall, figure) }
   draw_figure(edit frame, camera, figure, game.picked_limb())
   draw_holds(edit frame, camera, game)
 }
@@ -80,6 +81,13 @@ fn draw_dotted(edit frame: Frame, camera: Camera, from: Point, to: Point, color:
   sketch.paint(edit frame)
 }
 
+fn draw_rope(edit frame: Frame, camera: Camera, wall: Wall, figure: Pose) {
+  var sketch = Sketch.new(camera)
+  harness = figure.torso()
+  sketch.line(harness, Spot { x: harness.x, y: F64(wall.height) }, on_rock(:numbered(178)))
+  sketch.paint(edit frame)
+}
+
 fn draw_figure(edit frame: Frame, camera: Camera, figure: Pose, picked: Limb?) {
   style = on_rock(:numbered(231))
   var sketch = Sketch.new(camera)
@@ -97,7 +105,7 @@ fn draw_figure(edit frame: Frame, camera: Camera, figure: Pose, picked: Limb?) {
 }
 
 // Holds in use are filled in, those that the picked limb can reach are underlined, and its aim is
-// in brackets. None of that depends on color.
+// in brackets. The hold that caused a fall is between exclamation marks.
 fn draw_holds(edit frame: Frame, camera: Camera, game: Game) {
   targets = game.targets()
   for hold in game.route.wall.holds {
@@ -117,6 +125,10 @@ fn draw_holds(edit frame: Frame, camera: Camera, game: Game) {
 
   if game.choice is :move(:reach(_, hold)) and game.preview() is some(shown) {
     enclose(edit frame, camera, hold, "[", "]", verdict_color(shown.verdict))
+  }
+
+  if game.mishap is some(mishap) {
+    enclose(edit frame, camera, mishap.stance.holds.of(mishap.fall.limb()), "!", "!", :red)
   }
 }
 

@@ -3,9 +3,10 @@ import extra/term_ui as ui
 import extra/tui { Run, Style }
 import ./body { Limb }
 import ./game { Game }
+import ./motion { Motion }
 import ./panel
-import ./pose { Pose }
 import ./scene
+import ./setter { Route }
 
 // The left hand's keys are under the player's left hand, and the feet are in the row below.
 table limb_key(limb: Limb) -> Char {
@@ -25,10 +26,18 @@ const key_list: List<(Str, Str)> = [
   ("q", "quit"),
 ]
 
-pub fn show(edit game: Game) {
+pub type App { game: Game, motion: Motion }
+
+pub fn App.new(take route: Route) -> App {
+  game = Game.new(route)
+  App { motion: Motion.leaving(game), game }
+}
+
+pub fn show(edit app: App) {
+  if app.motion.is_playing(app.game) and ui.every("motion", motion.tick) { app.motion.advance() }
   ui.row(height: :fill, gap: 1, () => {
-    ui.canvas((edit frame) => scene.draw(edit frame, game, Pose.of(game.climber.stance)))
-    panel.show(game)
+    ui.canvas((edit frame) => scene.draw(edit frame, app.game, app.motion.figure(app.game)))
+    panel.show(app.game)
   })
 
   ui.styled_text(key_list.flat_map(((key, action)) => [
@@ -36,19 +45,30 @@ pub fn show(edit game: Game) {
     Run { text: " {action}  ", style: Style { dim: true } },
   ]))
 
-  handle_keys(edit game)
+  handle_keys(edit app)
 }
 
-fn handle_keys(edit game: Game) {
+fn handle_keys(edit app: App) {
   for limb in Limb.all {
-    if ui.is_pressed(:char(limb_key(limb))) { game.pick(limb) }
+    if ui.is_pressed(:char(limb_key(limb))) { app.game.pick(limb) }
   }
 
-  if ui.is_pressed(:right) or ui.is_pressed(:down) { game.cycle(1) }
-  if ui.is_pressed(:left) or ui.is_pressed(:up) { game.cycle(-1) }
-  if ui.is_pressed(:char('r')) { game.pick_rest() }
-  if ui.is_pressed(:escape) { game.cancel() }
-  if ui.is_pressed(:enter) or ui.is_pressed(:char(' ')) { game.commit() }
-  if ui.is_pressed(:char('u')) or ui.is_pressed(:backspace) { game.rewind() }
+  if ui.is_pressed(:right) or ui.is_pressed(:down) { app.game.cycle(1) }
+  if ui.is_pressed(:left) or ui.is_pressed(:up) { app.game.cycle(-1) }
+  if ui.is_pressed(:char('r')) { app.game.pick_rest() }
+  if ui.is_pressed(:escape) { app.game.cancel() }
+  if ui.is_pressed(:enter) or ui.is_pressed(:char(' ')) { app.commit() }
+  if ui.is_pressed(:char('u')) or ui.is_pressed(:backspace) { app.rewind() }
   if ui.is_pressed(:char('q')) { ui.quit() }
+}
+
+fn App.commit(edit self) {
+  if @game.preview() is none { return }
+  @motion = Motion.leaving(@game)
+  @game.commit()
+}
+
+fn App.rewind(edit self) {
+  @motion = Motion.leaving(@game)
+  @game.rewind()
 }

@@ -3,25 +3,35 @@ import random
 import ./climb
 import ./setter { Grade }
 
-type Player { game: Game, session: ui.Session }
+type Player { app: App, session: ui.Session }
 
 fn Player.new(seed: Int, grade: Grade) -> Player {
-  Player { game: Game.new(setter.set_route(seed, grade)), session: ui.Session.new((80, 24)) }
+  Player { app: App.new(setter.set_route(seed, grade)), session: ui.Session.new((80, 24)) }
 }
 
-// Returns the text on the screen after these keys.
+// Returns the text on the screen after these keys, once the figure has stopped moving.
 fn Player.press(edit self, keys: Str) -> ignorable Text {
   @session.send_keys(keys)
-  @session.render((edit provider) => with ui.View = edit provider { show(edit @game) }).text()
+  var screen = @look()
+  while @session.next_timeout() is some(wait) {
+    @session.advance(wait)
+    screen = @look()
+  }
+
+  screen
+}
+
+fn Player.look(edit self) -> Text {
+  @session.render((edit provider) => with ui.View = edit provider { show(edit @app) }).text()
 }
 
 fn Player.play(edit self, move: climb.Move) {
   key = if move is :reach(limb, _) { limb_key(limb) } else { 'r' }
   for _ in 0..30 {
-    if @game.choice != :move(move) { @press("{key}") }
+    if @app.game.choice != :move(move) { @press("{key}") }
   }
 
-  expect @game.choice == :move(move)
+  expect @app.game.choice == :move(move)
   @press("\r")
 }
 
@@ -39,7 +49,7 @@ test "the keys pick a limb, aim it both ways, and cancel" {
 
 test "a route can be climbed with the keys" {
   var player = Player.new(4, :moderate)
-  for move in copy player.game.route.line {
+  for move in copy player.app.game.route.line {
     expect not player.press("").contains("TOPPED OUT")
     player.play(move)
   }
@@ -56,8 +66,8 @@ test "the screen's preview is honest, and rewinding brings the same screen back"
   set_time_limit(120s)
   var player = Player.new(5, each(Grade.hard, Grade.extreme)), rng = random.new(1)
   var seen = Set<Text>()
-  for move in copy player.game.route.line {
-    (before, moves_made) = (player.press(""), player.game.past.size)
+  for move in copy player.app.game.route.line {
+    (before, moves_made) = (player.press(""), player.app.game.past.size)
     for _ in 0..10 {
       preview = player.press(rng.choice(["f", "ff", "j", "jj", "v", "vv", "n", "nn", "r"]) else "")
       word = ["SAFE", "DEAD END", "FALL"].first_where(each => preview.contains(each)) else continue
@@ -65,15 +75,17 @@ test "the screen's preview is honest, and rewinding brings the same screen back"
       after = player.press("\r")
       expect after.contains("YOU FELL") == (word == "FALL")
       if word == "FALL" {
-        expect after.contains("Your ") and after.contains("Press u to rewind.")
+        expect after.count("!") == 2
+          and after.contains("Your ")
+          and after.contains("Press u to rewind.")
         player.press("u")
       } else {
-        grip = player.game.climber.grip
+        grip = player.app.game.climber.grip
         expect shown_grips(preview) == [grip.left, grip.right]
       }
     }
 
-    expect player.press("u".repeat(player.game.past.size - moves_made) + "\x1b") == before
+    expect player.press("u".repeat(player.app.game.past.size - moves_made) + "\x1b") == before
     player.play(move)
   }
 
