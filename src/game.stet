@@ -69,8 +69,10 @@ pub fn Game.cycle(edit self, steps: Int) {
   @choice = :move(:reach(limb, targets[(index + steps).floor_mod(targets.size)]))
 }
 
-pub fn Game.pick_rest(edit self) {
-  if not @is_over() { @choice = :move(:rest) }
+pub fn Game.choose(edit self, move: Move) {
+  require if move is :reach(limb, hold) { @route.wall.targets(@climber, limb).has(hold) }
+
+  if not @is_over() { @choice = :move(move) }
 }
 
 pub fn Game.cancel(edit self) { @choice = :nothing }

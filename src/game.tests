@@ -3,14 +3,7 @@ import ./fixtures
 import ./setter { Grade }
 
 fn Game.play(edit self, move: Move) {
-  match move {
-    :rest => @pick_rest()
-    :reach(limb, hold) => {
-      @pick(limb)
-      @cycle(@targets().find(hold) else panic("the hold isn't offered"))
-    }
-  }
-
+  @choose(move)
   @commit()
 }
 
@@ -25,7 +18,7 @@ test "the setter's line can be played, is shown as safe, and wins only at its en
 
   expect game.is_won()
   game.pick(:left_hand)
-  game.pick_rest()
+  game.choose(:rest)
   expect game.preview() is none
 }
 
@@ -46,7 +39,7 @@ test "picking a limb again goes through its holds, and comes back round" {
 test "hanging on a small hold comes to a dead end, and then a fall that can be rewound" {
   var game = Game.new(fixtures.short_route()), verdicts = List<Verdict>()
   while game.mishap is none {
-    game.pick_rest()
+    game.choose(:rest)
     verdicts.push(game.preview()?.verdict else panic("a rest is always possible"))
     game.commit()
   }
@@ -70,7 +63,7 @@ test "random play from all along the route keeps to the preview" {
       before = game
       match rng.below(10) {
         0 => game.rewind()
-        1 => game.pick_rest()
+        1 => game.choose(:rest)
         2..=6 => game.pick(Limb.all[rng.below(4)])
         else => {
           game.commit()

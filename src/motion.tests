@@ -24,7 +24,7 @@ test "a hand travels from its old hold to its new one" {
 test "a fall stops at the ground" {
   var game = Game.new(fixtures.short_route()), figures = List<Pose>()
   while game.mishap is none {
-    game.pick_rest()
+    game.choose(:rest)
     figures = film(edit game)
   }
 

@@ -14,7 +14,7 @@ const cm_per_cell = 5
 const bold = Style { bold: true }
 const dim = Style { dim: true }
 
-pub fn show(game: Game) {
+pub fn show(game: Game, notice: Str) {
   preview = game.preview()
   (stance, cost) = if preview is some(shown) {
     (shown.stance, shown.cost)
@@ -32,7 +32,10 @@ pub fn show(game: Game) {
     })
 
     ui.column(() => balance(stance))
-    ui.column(() => status(game, preview))
+    ui.column(() => {
+      status(game, preview)
+      if not notice.is_empty() { ui.label(notice, style: Style { color: :cyan }) }
+    })
   })
 }
 

@@ -27,8 +27,7 @@ test "each hold that a limb is aimed at is on the screen, in brackets" {
       }
     }
 
-    if move is :reach(limb, _) { game.pick(limb) } else { game.pick_rest() }
-    while game.choice != :move(move) { game.cycle(1) }
+    game.choose(move)
     game.commit()
   }
 }

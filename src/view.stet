@@ -2,6 +2,7 @@
 import extra/term_ui as ui
 import extra/tui { Run, Style }
 import ./body { Limb }
+import ./coach { Coach }
 import ./game { Game }
 import ./motion { Motion }
 import ./panel
@@ -23,21 +24,23 @@ const key_list: List<(Str, Str)> = [
   ("r", "rest"),
   ("Enter", "commit"),
   ("u", "rewind"),
+  ("h", "hint"),
   ("q", "quit"),
 ]
 
-pub type App { game: Game, motion: Motion }
+// `notice` is shown until the next key.
+pub type App { game: Game, motion: Motion, coach: Coach, notice: Text = "" }
 
 pub fn App.new(take route: Route) -> App {
   game = Game.new(route)
-  App { motion: Motion.leaving(game), game }
+  App { motion: Motion.leaving(game), coach: Coach.new(game.route), game }
 }
 
 pub fn show(edit app: App) {
   if app.motion.is_playing(app.game) and ui.every("motion", motion.tick) { app.motion.advance() }
   ui.row(height: :fill, gap: 1, () => {
     ui.canvas((edit frame) => scene.draw(edit frame, app.game, app.motion.figure(app.game)))
-    panel.show(app.game)
+    panel.show(app.game, app.notice)
   })
 
   ui.styled_text(key_list.flat_map(((key, action)) => [
@@ -49,16 +52,22 @@ pub fn show(edit app: App) {
 }
 
 fn handle_keys(edit app: App) {
+  ui.intercept_keys(_ => {
+    app.notice.clear()
+    false
+  })
+
   for limb in Limb.all {
     if ui.is_pressed(:char(limb_key(limb))) { app.game.pick(limb) }
   }
 
   if ui.is_pressed(:right) or ui.is_pressed(:down) { app.game.cycle(1) }
   if ui.is_pressed(:left) or ui.is_pressed(:up) { app.game.cycle(-1) }
-  if ui.is_pressed(:char('r')) { app.game.pick_rest() }
+  if ui.is_pressed(:char('r')) { app.game.choose(:rest) }
   if ui.is_pressed(:escape) { app.game.cancel() }
   if ui.is_pressed(:enter) or ui.is_pressed(:char(' ')) { app.commit() }
   if ui.is_pressed(:char('u')) or ui.is_pressed(:backspace) { app.rewind() }
+  if ui.is_pressed(:char('h')) { app.ask_for_hint() }
   if ui.is_pressed(:char('q')) { ui.quit() }
 }
 
@@ -71,4 +80,17 @@ fn App.commit(edit self) {
 fn App.rewind(edit self) {
   @motion = Motion.leaving(@game)
   @game.rewind()
+}
+
+fn App.ask_for_hint(edit self) {
+  match @coach.hint(@game) else return {
+    :make(move) => {
+      @game.choose(move)
+      @notice = "Hint: this leads to the top."
+    }
+    :rewind(moves) => {
+      @game.cancel()
+      @notice = "Hint: rewind {moves.with_noun("move", "moves")}."
+    }
+  }
 }

@@ -91,3 +91,13 @@ test "the screen's preview is honest, and rewinding brings the same screen back"
 
   expect seen.size == 3
 }
+
+test "a hint previews a move, and leaves it for the player to commit" {
+  var player = Player.new(1, :easy)
+  screen = player.press("h")
+  expect screen.contains("Hint: this leads")
+    and screen.contains("SAFE")
+    and screen.contains("0 moves")
+  expect not player.press("\r").contains("Hint:")
+  expect player.press("h\r".repeat(40)).contains("TOPPED OUT")
+}
