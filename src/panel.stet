@@ -116,6 +116,7 @@ fn status(game: Game, preview: Preview?) {
   if game.is_won() {
     ui.label("TOPPED OUT!", style: Style { color: :green, bold: true })
     ui.text("You took {game.past.size} moves, and the route setter took {game.route.line.size}.")
+    ui.label("Press w for a new wall.", style: bold)
     return
   }
 

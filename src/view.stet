@@ -1,13 +1,13 @@
 // The screen's layout, and what each key does.
 import extra/term_ui as ui
-import extra/tui { Run, Style }
 import ./body { Limb }
 import ./coach { Coach }
 import ./game { Game }
+import ./help
 import ./motion { Motion }
 import ./panel
 import ./scene
-import ./setter { Route }
+import ./setter { Grade, Route }
 
 // The left hand's keys are under the player's left hand, and the feet are in the row below.
 table limb_key(limb: Limb) -> Char {
@@ -17,19 +17,10 @@ table limb_key(limb: Limb) -> Char {
   :right_foot => 'n'
 }
 
-const key_list: List<(Str, Str)> = [
-  ("f j", "hands"),
-  ("v n", "feet"),
-  ("←→", "aim"),
-  ("r", "rest"),
-  ("Enter", "commit"),
-  ("u", "rewind"),
-  ("h", "hint"),
-  ("q", "quit"),
-]
+type Dialog = help | new_wall
 
 // `notice` is shown until the next key.
-pub type App { game: Game, motion: Motion, coach: Coach, notice: Text = "" }
+pub type App { game: Game, motion: Motion, coach: Coach, notice: Text = "", dialog: Dialog? = none }
 
 pub fn App.new(take route: Route) -> App {
   game = Game.new(route)
@@ -43,12 +34,39 @@ pub fn show(edit app: App) {
     panel.show(app.game, app.notice)
   })
 
-  ui.styled_text(key_list.flat_map(((key, action)) => [
-    Run { text: key, style: Style { bold: true } },
-    Run { text: " {action}  ", style: Style { dim: true } },
-  ]))
+  help.key_line()
 
   handle_keys(edit app)
+  match app.dialog else return {
+    :help => help_dialog(edit app)
+    :new_wall => new_wall_dialog(edit app)
+  }
+}
+
+fn help_dialog(edit app: App) {
+  ui.dialog("help", "How to climb (Esc closes this)", width: :fixed(76), gap: 1, () => {
+    help.page()
+    if ui.is_pressed(:escape)
+        or ui.is_pressed(:enter)
+        or ui.is_pressed(:char('?'))
+        or ui.is_pressed(:char('q')) {
+      app.dialog = none
+    }
+  })
+}
+
+fn new_wall_dialog(edit app: App) {
+  ui.dialog("new wall", "New wall", width: :fixed(30), () => {
+    for index, grade in Grade.all {
+      ui.label("{index + 1}    {grade.name.pad_end(10)}{grade.top / 100} m")
+      if ui.is_pressed(:char(Char(u8('1' + index)))) {
+        app = App.new(setter.set_route(setter.random_seed(), grade))
+      }
+    }
+
+    ui.label("Esc  stay on this one")
+    if ui.is_pressed(:escape) or ui.is_pressed(:char('q')) { app.dialog = none }
+  })
 }
 
 fn handle_keys(edit app: App) {
@@ -68,6 +86,8 @@ fn handle_keys(edit app: App) {
   if ui.is_pressed(:enter) or ui.is_pressed(:char(' ')) { app.commit() }
   if ui.is_pressed(:char('u')) or ui.is_pressed(:backspace) { app.rewind() }
   if ui.is_pressed(:char('h')) { app.ask_for_hint() }
+  if ui.is_pressed(:char('?')) { app.dialog = :help }
+  if ui.is_pressed(:char('w')) { app.dialog = :new_wall }
   if ui.is_pressed(:char('q')) { ui.quit() }
 }
 

@@ -1,6 +1,7 @@
 // These tests play as a person does, by typing keys and reading the screen.
 import random
 import ./climb
+import ./holds
 import ./setter { Grade }
 
 type Player { app: App, session: ui.Session }
@@ -100,4 +101,24 @@ test "a hint previews a move, and leaves it for the player to commit" {
     and screen.contains("0 moves")
   expect not player.press("\r").contains("Hint:")
   expect player.press("h\r".repeat(40)).contains("TOPPED OUT")
+}
+
+test "help explains every kind of hold, and no key moves the climber behind it" {
+  var player = Player.new(1, :easy)
+  before = player.press("j")
+  page = player.press("?")
+  for kind in holds.Kind.all { expect page.contains("{kind.glyph} {kind.name}") }
+  expect page.contains("hint, new wall, quit")
+  expect player.press("f \x1b") == before
+}
+
+test "a new wall is only set once a grade is chosen" {
+  var player = Player.new(1, :easy)
+  before = player.press("j\r")
+  expect player.press("w").contains("extreme")
+  expect player.press("\x1b") == before
+  screen = player.press("w3")
+  expect screen.contains(", hard")
+    and screen.contains("0 moves")
+    and not screen.contains("New wall")
 }
