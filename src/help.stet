@@ -22,6 +22,7 @@ const all_keys: List<(Str, Str)> = [
   ("r", "pick a rest"),
   ("Enter", "commit the move (or Space); Esc cancels it"),
   ("u", "rewind a move or a fall (or Backspace)"),
+  ("PgUp PgDn", "look up or down the wall"),
   ("h w q", "hint, new wall, quit"),
 ]
 

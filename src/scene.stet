@@ -31,9 +31,11 @@ pub table verdict_color(verdict: Verdict) -> Color {
 
 fn on_rock(color: Color) -> Style { Style { color, background: rock } }
 
-pub fn draw(edit frame: Frame, game: Game, figure: Pose) {
+// The picture is centered `look_up` cm above the climber's shoulders.
+pub fn draw(edit frame: Frame, game: Game, figure: Pose, look_up: Int = 0) {
   wall = game.route.wall
-  fitted = Camera.new(wall, frame.columns - ruler_columns, frame.rows, figure.torso(up: 50).y)
+  focus = figure.root(:left_hand).y + F64(look_up)
+  fitted = Camera.new(wall, frame.columns - ruler_columns, frame.rows, focus)
   camera = Camera { ..fitted, left: fitted.left + ruler_columns }
   draw_rock(edit frame, camera, wall)
 

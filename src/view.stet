@@ -19,8 +19,22 @@ table limb_key(limb: Limb) -> Char {
 
 type Dialog = help | new_wall
 
-// `notice` is shown until the next key.
-pub type App { game: Game, motion: Motion, coach: Coach, notice: Text = "", dialog: Dialog? = none }
+// The panel, and the whole width of a wall at its smallest, need this much room.
+const min_columns = 80
+const min_rows = 21
+
+// How far each press of Page Up or Page Down looks, in cm.
+const look_step = 200
+
+// `notice` and `look_up` only last until the next key.
+pub type App {
+  game: Game,
+  motion: Motion,
+  coach: Coach,
+  notice: Text = "",
+  look_up: Int = 0,
+  dialog: Dialog? = none,
+}
 
 pub fn App.new(take route: Route) -> App {
   game = Game.new(route)
@@ -28,9 +42,19 @@ pub fn App.new(take route: Route) -> App {
 }
 
 pub fn show(edit app: App) {
+  ui.with_size((columns, rows) => {
+    if columns >= min_columns and rows >= min_rows { return play(edit app) }
+    ui.text("Make the terminal at least {min_columns} by {min_rows} to climb, or press q to quit.")
+    if ui.is_pressed(:char('q')) { ui.quit() }
+  })
+}
+
+fn play(edit app: App) {
   if app.motion.is_playing(app.game) and ui.every("motion", motion.tick) { app.motion.advance() }
   ui.row(height: :fill, gap: 1, () => {
-    ui.canvas((edit frame) => scene.draw(edit frame, app.game, app.motion.figure(app.game)))
+    ui.canvas(
+      (edit frame) => scene.draw(edit frame, app.game, app.motion.figure(app.game), app.look_up)
+    )
     panel.show(app.game, app.notice)
   })
 
@@ -70,7 +94,8 @@ fn new_wall_dialog(edit app: App) {
 }
 
 fn handle_keys(edit app: App) {
-  ui.intercept_keys(_ => {
+  ui.intercept_keys(event => {
+    if event is not :key(:page_up | :page_down, _) { app.look_up = 0 }
     app.notice.clear()
     false
   })
@@ -85,6 +110,8 @@ fn handle_keys(edit app: App) {
   if ui.is_pressed(:escape) { app.game.cancel() }
   if ui.is_pressed(:enter) or ui.is_pressed(:char(' ')) { app.commit() }
   if ui.is_pressed(:char('u')) or ui.is_pressed(:backspace) { app.rewind() }
+  if ui.is_pressed(:page_up) { app.look(look_step) }
+  if ui.is_pressed(:page_down) { app.look(-look_step) }
   if ui.is_pressed(:char('h')) { app.ask_for_hint() }
   if ui.is_pressed(:char('?')) { app.dialog = :help }
   if ui.is_pressed(:char('w')) { app.dialog = :new_wall }
@@ -113,4 +140,9 @@ fn App.ask_for_hint(edit self) {
       @notice = "Hint: rewind {moves.with_noun("move", "moves")}."
     }
   }
+}
+
+fn App.look(edit self, cm: Int) {
+  hips = @game.climber.stance.hips.y
+  if 0 <= hips + @look_up + cm <= @game.route.wall.height { @look_up += cm }
 }

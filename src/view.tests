@@ -7,7 +7,10 @@ import ./setter { Grade }
 type Player { app: App, session: ui.Session }
 
 fn Player.new(seed: Int, grade: Grade) -> Player {
-  Player { app: App.new(setter.set_route(seed, grade)), session: ui.Session.new((80, 24)) }
+  Player {
+    app: App.new(setter.set_route(seed, grade)),
+    session: ui.Session.new((min_columns, min_rows)),
+  }
 }
 
 // Returns the text on the screen after these keys, once the figure has stopped moving.
@@ -74,6 +77,7 @@ test "the screen's preview is honest, and rewinding brings the same screen back"
       word = ["SAFE", "DEAD END", "FALL"].first_where(each => preview.contains(each)) else continue
       seen.add(word)
       after = player.press("\r")
+      expect not preview.contains("…") and not after.contains("…")
       expect after.contains("YOU FELL") == (word == "FALL")
       if word == "FALL" {
         expect after.count("!") == 2
@@ -121,4 +125,24 @@ test "a new wall is only set once a grade is chosen" {
   expect screen.contains(", hard")
     and screen.contains("0 moves")
     and not screen.contains("New wall")
+}
+
+test "the player can look at the whole wall, and the next key looks back" {
+  var player = Player.new(1, each(Grade.all))
+  before = player.press("j")
+  expect not before.contains("★")
+  expect player.press("\x1b[5~".repeat(9)).contains("★")
+  expect player.press("\x1b[6~".repeat(4)) == before
+  expect player.press("\x1b[5~x") == before
+}
+
+test "a terminal that's too small says so, and the climb waits" {
+  var player = Player.new(1, :easy)
+  before = player.press("j")
+  player.session.resize(each((79, 24), (80, 20)))
+  expect player.press("\r").contains("at least 80 by 21")
+  player.session.resize((0, 0))
+  player.press("")
+  player.session.resize((min_columns, min_rows))
+  expect player.press("") == before
 }
