@@ -131,7 +131,7 @@ pub fn Pose.joint(self, limb: Limb) -> Spot {
   (root, tip) = (@root(limb), @tip(limb))
   (dx, dy) = (tip.x - root.x, tip.y - root.y)
   span = (dx * dx + dy * dy).sqrt()
-  (outward, upward) = (F64(limb.root_x.sign()), if limb.is_hand { -1.0 } else { 1.0 })
+  (outward, upward) = (F64(limb.root_x.sign()), if limb.is_hand { -0.4 } else { 0.4 })
   (across_x, across_y) = if span == 0.0 { (outward, 0.0) } else { (-dy / span, dx / span) }
   side = if across_x * outward + across_y * upward >= 0.0 { 1.0 } else { -1.0 }
   bend = side * visible_bend * (F64(limb.length * limb.length) - dx * dx - dy * dy).sqrt() / 2.0
