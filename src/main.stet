@@ -20,10 +20,13 @@ Options is cli.Cli { grade as "-g --grade", seed as "-s --seed" }
 // How long the program has to finish after a signal such as SIGTERM.
 const time_to_stop = 5s
 
+// With no Alt keys, Esc and a quick second key count as two.
+const keys_only = ui.Options { uses_mouse: false, uses_alt: false }
+
 // Takes over the terminal, runs the view until it ends, and then puts the terminal back.
 fn run_on_screen(edit app: App) -> ui.Ending {
   (ending, received) = terminal.full_screen(time_to_stop, screen => with ScreenIo = screen.io() {
-    ui.run(edit app, (edit draft, edit provider) => with ui.View = edit provider {
+    ui.run(edit app, keys_only, (edit draft, edit provider) => with ui.View = edit provider {
       view.show(edit draft)
     })
   })

@@ -35,3 +35,15 @@ test "it says so if there's no terminal" {
   Terminal.attached = false
   expect main() == 1 and Log.lines.any(line => line.contains("can't use the terminal"))
 }
+
+test "the options choose the wall" {
+  run_as_written()
+  Env.arguments = ["--grade", "severe", "--seed", "31337"]
+  Stdin.after(1s, "q")
+  expect main() == 0 and Stdout.out.contains("31337,") and Stdout.out.contains("severe")
+}
+
+test "an unknown grade is refused" {
+  Env.arguments = ["--grade", "trivial"]
+  expect main() == 2 and Terminal.mode is :normal
+}

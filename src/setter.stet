@@ -46,7 +46,8 @@ const foot_lag = 125
 // Seeds are kept short, so that a wall is easy to note down and come back to.
 pub fn random_seed() -> Int { Random.below(1_000_000) }
 
-// Most walls are thrown away, but it seldom takes more than a dozen tries.
+// Most walls are thrown away. There's no limit on the tries, since a fresh one always has a fair
+// chance, even in the hardest grade.
 pub fn set_route(seed: Int, grade: Grade) -> Route {
   var rng = random.stream(seed, Int(grade))
   (least, most) = grade.spare

@@ -1,6 +1,7 @@
 test "a route's line gets to its one top hold, with the grip that its grade promises" {
+  set_time_limit(120s)
   grade = each(Grade.all)
-  route = set_route(each(1, 2, Int.min_value(), Int.max_value()), grade)
+  route = set_route(each(0, 1, 2, 3, 4, 999_999, Int.min_value(), Int.max_value()), grade)
   var climber = Climber.new(route.wall.start)
   for move in route.line {
     expect not climber.has_topped_out()

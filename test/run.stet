@@ -1,6 +1,7 @@
 // Types into the built program, PROGRAM, on a terminal of its own, and checks what it draws.
 //
-// Keep this to starting, a key or two and quitting. Test whole screens with a ui.Session.
+// It asks for a random wall of the hardest grade, and climbs it by following the hints. A failure
+// prints the screen, which has the wall's seed.
 import exec
 import net
 import settings
@@ -10,7 +11,7 @@ import extra/tui
 // Plays the program's output on `screen`, which is a terminal emulator, until that shows `text`.
 fn wait_for(terminal: net.Conn, edit screen: tui.Pane, text: Str) {
   while not screen.frame(0).text().contains(text) {
-    output = tasks.limit_waits(10s, () => terminal.next()) catch _ { none }
+    output = tasks.limit_waits(60s, () => terminal.next()) catch _ { none }
     _ = screen.push(output else panic("it didn't show {text}, but {screen.frame(0).text()}"))
   }
 }
@@ -29,6 +30,10 @@ fn main() {
   terminal = Exec.stream(child, :input) else panic("it has no terminal")
   var screen = tui.Pane.new(80, 24, 0)
   wait_for(terminal, edit screen, "One Hold at a Time")
+  terminal.add("w5".bytes)
+  wait_for(terminal, edit screen, ", extreme")
+  terminal.add("h\r".repeat(200).bytes)
+  wait_for(terminal, edit screen, "TOPPED OUT")
   terminal.add("q".bytes)
 
   // Read to the end, since it can't end while the terminal's buffer is full.
