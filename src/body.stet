@@ -142,8 +142,6 @@ fn best_hips(holds: Limbs<Hold>) -> Point? {
     invariant if best is some(found) { reaches_all(found, holds) }
 
     for column in low.x.ceil_div(hip_step)..=high.x.floor_div(hip_step) {
-      invariant if best is some(found) { reaches_all(found, holds) }
-
       hips = Point { x: column * hip_step, y: row * hip_step }
       if not reaches_all(hips, holds) { continue }
       if best is some(other) and awkwardness(other, holds) <= awkwardness(hips, holds) { continue }
