@@ -32,6 +32,13 @@ pub fn Limbs.replacing<T: Copy>(self, limb: Limb, take value: T) -> Limbs<T> {
   }
 }
 
+// Each limb has a place of its own, so moving one leaves the others alone.
+pub proof fn limbs_are_separate(holds: Limbs<Hold>, moved: Limb, hold: Hold, limb: Limb) {
+  claim holds.of(:left_hand) == holds.left_hand and holds.of(:right_hand) == holds.right_hand
+  claim holds.of(:left_foot) == holds.left_foot and holds.of(:right_foot) == holds.right_foot
+  claim holds.replacing(moved, hold).of(limb) == if limb == moved { hold } else { holds.of(limb) }
+}
+
 // The hips settle on a grid with this spacing.
 const hip_step = 5
 
@@ -52,6 +59,15 @@ pub spec fn is_unstretched(limb: Limb, hips: Point, tip: Point) -> Bool {
   is_within(tip.x - hips.x - limb.root_x, tip.y - hips.y - limb.root_y, limb.length)
 }
 
+spec fn is_upright(hips: Point, holds: Limbs<Hold>) -> Bool {
+  max(holds.left_foot.at.y, holds.right_foot.at.y) + 25 <= hips.y
+    and hips.y <= min(holds.left_hand.at.y, holds.right_hand.at.y)
+}
+
+spec fn is_untangled(left: Hold, right: Hold) -> Bool {
+  (left != right or left.kind.is_big) and left.at.x <= right.at.x + 20
+}
+
 pub type Stance { pub readonly holds: Limbs<Hold>, pub readonly hips: Point }
   // No limb is stretched past its length.
   claim is_unstretched(:left_hand, @hips, @holds.left_hand.at)
@@ -60,6 +76,12 @@ pub type Stance { pub readonly holds: Limbs<Hold>, pub readonly hips: Point }
   claim is_unstretched(:right_foot, @hips, @holds.right_foot.at)
   // The hands are on holds that hands can use.
   claim @holds.left_hand.kind.strain is not none and @holds.right_hand.kind.strain is not none
+  // The hips are well above both feet and no higher than either hand, so a hand and a foot never
+  // share a hold.
+  claim is_upright(@hips, @holds)
+  // Only a big hold has two limbs on it, and a left limb is never far past the right one.
+  claim is_untangled(@holds.left_hand, @holds.right_hand)
+  claim is_untangled(@holds.left_foot, @holds.right_foot)
 
 // Places the body on these holds, as near their middle as all four limbs allow. Returns none if
 // no body fits them.
@@ -76,6 +98,12 @@ pub fn Stance.lean(self) -> Int {
   claim (result == 0)
     == (@holds.left_foot.at.x <= @hips.x <= @holds.right_foot.at.x
       or @holds.right_foot.at.x <= @hips.x <= @holds.left_foot.at.x)
+
+  // Outside the feet, it's measured from the nearer one.
+  spec past_left = @hips.x - @holds.left_foot.at.x
+  spec past_right = @hips.x - @holds.right_foot.at.x
+  claim if past_left > 0 and past_right > 0 { result == min(past_left, past_right) }
+  claim if past_left < 0 and past_right < 0 { result == max(past_left, past_right) }
 
   (a, b) = (@holds.left_foot.at.x, @holds.right_foot.at.x)
   @hips.x - @hips.x.clamp(min(a, b), max(a, b))
@@ -134,12 +162,12 @@ fn awkwardness(hips: Point, holds: Limbs<Hold>) -> (Int, Int) {
 }
 
 fn best_hips(holds: Limbs<Hold>) -> Point? {
-  claim if result is some(hips) { reaches_all(hips, holds) }
+  claim if result is some(hips) { reaches_all(hips, holds) and is_upright(hips, holds) }
 
   (low, high) = hip_bounds(holds)
   var best: Point? = none
   for row in low.y.ceil_div(hip_step)..=high.y.floor_div(hip_step) {
-    invariant if best is some(found) { reaches_all(found, holds) }
+    invariant if best is some(found) { reaches_all(found, holds) and is_upright(found, holds) }
 
     for column in low.x.ceil_div(hip_step)..=high.x.floor_div(hip_step) {
       hips = Point { x: column * hip_step, y: row * hip_step }
