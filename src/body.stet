@@ -52,6 +52,8 @@ const easy_height = 65
 const max_crossing = 20
 
 pub spec fn is_within(dx: Int, dy: Int, length: Int) -> Bool {
+  claim if result and length >= 0 { -length <= dx <= length and -length <= dy <= length }
+
   dx * dx + dy * dy <= length * length
 }
 
@@ -66,6 +68,23 @@ spec fn is_upright(hips: Point, holds: Limbs<Hold>) -> Bool {
 
 spec fn is_untangled(left: Hold, right: Hold) -> Bool {
   (left != right or left.kind.is_big) and left.at.x <= right.at.x + 20
+}
+
+spec fn can_use(holds: Limbs<Hold>) -> Bool {
+  holds.left_hand.kind is not :chip
+    and holds.right_hand.kind is not :chip
+    and is_untangled(holds.left_hand, holds.right_hand)
+    and is_untangled(holds.left_foot, holds.right_foot)
+}
+
+spec fn fits(hips: Point, holds: Limbs<Hold>) -> Bool {
+  hips.x % hip_step == 0
+    and hips.y % hip_step == 0
+    and is_upright(hips, holds)
+    and is_unstretched(:left_hand, hips, holds.left_hand.at)
+    and is_unstretched(:right_hand, hips, holds.right_hand.at)
+    and is_unstretched(:left_foot, hips, holds.left_foot.at)
+    and is_unstretched(:right_foot, hips, holds.right_foot.at)
 }
 
 pub type Stance { pub readonly holds: Limbs<Hold>, pub readonly hips: Point }
@@ -87,6 +106,11 @@ pub type Stance { pub readonly holds: Limbs<Hold>, pub readonly hips: Point }
 // no body fits them.
 pub fn settle(holds: Limbs<Hold>) -> Stance? {
   claim if result is some(stance) { stance.holds == holds }
+
+  // Holds are only refused if they can't be used together, or the hips fit nowhere on the grid.
+  claim if result is none and can_use(holds) {
+    every hips: Point { not fits(hips, holds) }
+  }
 
   if not are_usable(holds) { return none }
   hips = try best_hips(holds)
@@ -134,9 +158,20 @@ fn reaches_all(hips: Point, holds: Limbs<Hold>) -> Bool {
     and reaches(:right_foot, hips, holds.right_foot.at)
 }
 
+spec fn is_between(low: Point, point: Point, high: Point) -> Bool {
+  low.x <= point.x <= high.x and low.y <= point.y <= high.y
+}
+
 // The corners of a box that has every possible place for the hips. They stay above the feet and no
 // higher than the hands.
 fn hip_bounds(holds: Limbs<Hold>) -> (Point, Point) {
+  claim every hips: Point {
+    if fits(hips, holds) { is_between(result.0, hips, result.1) }
+  }
+
+  claim result.0.y >= max(holds.left_foot.at.y, holds.right_foot.at.y) + min_foot_drop
+  claim result.1.y <= min(holds.left_hand.at.y, holds.right_hand.at.y)
+
   var low = Point {
     x: Int.min_value(),
     y: max(holds.left_foot.at.y, holds.right_foot.at.y) + min_foot_drop,
@@ -144,6 +179,10 @@ fn hip_bounds(holds: Limbs<Hold>) -> (Point, Point) {
 
   var high = Point { x: Int.max_value(), y: min(holds.left_hand.at.y, holds.right_hand.at.y) }
   for limb in Limb.all {
+    invariant every hips: Point {
+      if fits(hips, holds) { is_between(low, hips, high) }
+    }
+
     tip = holds.of(limb).at
     (x, y) = (tip.x - limb.root_x, tip.y - limb.root_y)
     low = Point { x: max(low.x, x - limb.length), y: max(low.y, y - limb.length) }
@@ -163,13 +202,27 @@ fn awkwardness(hips: Point, holds: Limbs<Hold>) -> (Int, Int) {
 
 fn best_hips(holds: Limbs<Hold>) -> Point? {
   claim if result is some(hips) { reaches_all(hips, holds) and is_upright(hips, holds) }
+  claim if result is none {
+    every hips: Point { not fits(hips, holds) }
+  }
 
   (low, high) = hip_bounds(holds)
   var best: Point? = none
   for row in low.y.ceil_div(hip_step)..=high.y.floor_div(hip_step) {
     invariant if best is some(found) { reaches_all(found, holds) and is_upright(found, holds) }
+    invariant if best is none {
+      every tried: Point {
+        if fits(tried, holds) { tried.y >= row * hip_step }
+      }
+    }
 
     for column in low.x.ceil_div(hip_step)..=high.x.floor_div(hip_step) {
+      invariant if best is none {
+        every tried: Point {
+          if fits(tried, holds) and tried.y == row * hip_step { tried.x >= column * hip_step }
+        }
+      }
+
       hips = Point { x: column * hip_step, y: row * hip_step }
       if not reaches_all(hips, holds) { continue }
       if best is some(other) and awkwardness(other, holds) <= awkwardness(hips, holds) { continue }
