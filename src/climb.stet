@@ -41,6 +41,17 @@ pub fn Climber.has_topped_out(self) -> Bool {
   @stance.holds.left_hand.kind is :top and @stance.holds.right_hand.kind is :top
 }
 
+spec fn is_past_limit(stance: Stance, limb: Limb) -> Bool {
+  stance.holds.of(limb).kind.max_lean is some(limit) and not (-limit <= stance.lean() <= limit)
+}
+
+spec fn is_slipping(stance: Stance) -> Bool {
+  is_past_limit(stance, :left_hand)
+    or is_past_limit(stance, :right_hand)
+    or is_past_limit(stance, :left_foot)
+    or is_past_limit(stance, :right_foot)
+}
+
 // Returns none if the move isn't possible at all, as when the hold is out of reach.
 pub fn Climber.outcome(self, move: Move) -> Outcome? {
   // A move that holds ends where it said, and costs what it said.
@@ -62,6 +73,26 @@ pub fn Climber.outcome(self, move: Move) -> Outcome? {
   claim if result is some(outcome) and outcome.ending is :fell(:fingers_gave_out(hand)) {
     (hand is :left_hand and outcome.cost.left >= @grip.left)
       or (hand is :right_hand and outcome.cost.right >= @grip.right)
+  }
+
+  // A limb that's said to have slipped was past its hold's limit of lean.
+  claim if result is some(outcome) and outcome.ending is :fell(:slipped(limb)) {
+    is_past_limit(outcome.stance, limb)
+  }
+
+  // A move holds just when no limb is past its limit, and both hands can pay with grip to spare.
+  claim if result is some(outcome) {
+    (outcome.ending is :held(_))
+      == (not is_slipping(outcome.stance)
+        and outcome.cost.left < @grip.left
+        and outcome.cost.right < @grip.right)
+  }
+
+  // A rest is always possible, and so is a reach to any other hold that the body can settle on.
+  claim (result is not none) == match move {
+    :reach(limb, hold) => hold != @stance.holds.of(limb)
+      and body.settle(@stance.holds.replacing(limb, hold)) is not none
+    :rest => true
   }
 
   stance = try @stance_after(move)

@@ -68,3 +68,32 @@ test "topping out takes both hands" {
   expect not one_hand.has_topped_out()
   expect one_hand.after(:reach(:right_hand, top))?.has_topped_out() == true
 }
+
+// Half tired, and leaning this many cm right, or left if it's negative. `limb` is on this kind of
+// hold, and the others are on jugs.
+fn leaning_by(lean: Int, limb: Limb = :left_hand, kind: Kind = :jug) -> Climber {
+  (hands, feet) = (lean + 10 * lean.sign(), -lean - 10 * lean.sign())
+  on = Limbs {
+    left_hand: hold(hands - 15, 130),
+    right_hand: hold(hands + 15, 130),
+    left_foot: hold(feet - 10, 20),
+    right_foot: hold(feet + 10, 20),
+  }
+
+  climber = climber_on(on.replacing(limb, Hold { ..on.of(limb), kind }), 50, 50)
+  expect climber.stance.lean() == lean
+  climber
+}
+
+test "a sloper takes 12 cm of lean either way and a chip 24, under any limb, and no other slips" {
+  (limb, kind, side) = (each(Limb.all), each(Kind.all), each(-1, 1))
+  if limb.is_hand and kind is :chip { return }
+  for lean in 0..=40 {
+    ending = leaning_by(side * lean, limb, kind).outcome(:rest)?.ending
+    if (kind is :sloper and lean > 12) or (kind is :chip and lean > 24) {
+      expect ending == :fell(:slipped(limb))
+    } else {
+      expect ending is some(:held(_))
+    }
+  }
+}
