@@ -151,15 +151,47 @@ fn hand_cost(stance: Stance, move: Move, hand: Limb) -> Int {
   (load * strain * halves).ceil_div(40)
 }
 
-// On the same kinds of hold, leaning further out never spares the fingers.
-pub proof fn leaning_never_helps(near: Stance, far: Stance, move: Move, hand: Limb) {
-  require hand.is_hand
-  require near.lean().abs() <= far.lean().abs()
-  require near.holds.of(hand).kind == far.holds.of(hand).kind
-  require near.holds.left_foot.kind == far.holds.left_foot.kind
-  require near.holds.right_foot.kind == far.holds.right_foot.kind
-  claim if hand_cost(near, move, hand) returns less and hand_cost(far, move, hand) returns more {
-    less <= more
+// Two climbers with the same grip both rest, or both move the same limb. The one who ends up
+// leaning further out is never the better for it.
+pub proof fn leaning_never_helps(one: Climber, one_move: Move, other: Climber, other_move: Move) {
+  require one.grip == other.grip and moved_limb(one_move) == moved_limb(other_move)
+  claim if one.outcome(one_move) returns some(near)
+      and other.outcome(other_move) returns some(far) {
+    near.stance.lean().abs() > far.stance.lean().abs() or is_no_better(far, near)
+  }
+}
+
+// With the feet on the same kinds of hold, a hand pays at least as much on the same kind. If both
+// hands are on the same kinds, a fall is still a fall.
+spec fn is_no_better(far: Outcome, near: Outcome) -> Bool {
+  (a, b) = (far.stance.holds, near.stance.holds)
+  if a.left_foot.kind != b.left_foot.kind or a.right_foot.kind != b.right_foot.kind { return true }
+  is_left_alike = a.left_hand.kind == b.left_hand.kind
+  is_right_alike = a.right_hand.kind == b.right_hand.kind
+  (not is_left_alike or far.cost.left >= near.cost.left)
+    and (not is_right_alike or far.cost.right >= near.cost.right)
+    and (not (is_left_alike and is_right_alike and near.ending is :fell(_))
+      or far.ending is :fell(_))
+}
+
+spec fn moved_limb(move: Move) -> Limb? {
+  if move is :reach(limb, _) { limb } else { none }
+}
+
+// No move is free: a hand always tires, unless it rests on a big hold with less than 35 cm of lean.
+pub proof fn only_a_rest_spares_a_hand(climber: Climber, move: Move) {
+  claim if climber.outcome(move) returns some(outcome) {
+    is_fair(move, outcome.stance, :left_hand, climber.grip.left, outcome.cost.left)
+      and is_fair(move, outcome.stance, :right_hand, climber.grip.right, outcome.cost.right)
+  }
+}
+
+spec fn is_fair(move: Move, stance: Stance, hand: Limb, grip: Int, cost: Int) -> Bool {
+  lean = stance.lean().abs()
+  if move is :rest and stance.holds.of(hand).kind.is_big and lean < 35 {
+    grip - cost == min(grip + 35 - lean, 100)
+  } else {
+    cost > 0
   }
 }
 

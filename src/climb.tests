@@ -97,3 +97,30 @@ test "a sloper takes 12 cm of lean either way and a chip 24, under any limb, and
     }
   }
 }
+
+test "a rest on a jug gives less for each cm of lean, and tires a hand from 35 cm" {
+  side = each(-1, 1)
+  costs = [1, 34, 35, 40].map(lean => leaning_by(side * lean).outcome(:rest)?.cost.left else 0)
+  expect costs == [-34, -1, 5, 5]
+}
+
+// The load is 20, plus each foot's share and 2 for each cm of lean. A hand that carries all of it
+// pays a twentieth, times its hold's strain and rounded up.
+test "a move's cost follows from the holds and the lean that it ends on" {
+  (hand, strain) = each((Kind.top, 2), (:jug, 2), (:sloper, 4), (:edge, 5), (:crimp, 9))
+  (foot, share) = each((Kind.top, 0), (:jug, 0), (:edge, 2), (:sloper, 4), (:crimp, 5), (:chip, 5))
+  under = each(Limb.left_foot, :right_foot)
+  for lean in -40..=40 {
+    end = leaning_by(lean, under, foot).stance.holds
+    goal = Hold { ..end.left_hand, kind: hand }
+    start = Limbs {
+      ..end,
+      left_hand: hold(goal.at.x, 135),
+      right_hand: Hold { ..end.right_hand, kind: hand },
+    }
+
+    effort = (20 + share + 2 * lean.abs()) * strain
+    expect climber_on(start).outcome(:reach(:left_hand, goal))?.cost
+      == Hands { left: effort.ceil_div(40), right: effort.ceil_div(20) }
+  }
+}
