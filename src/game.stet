@@ -24,8 +24,19 @@ pub type Game {
   pub readonly choice: Choice = :nothing,
   pub readonly mishap: Mishap? = none,
 }
+  // Nothing can be chosen after a fall or a win.
+  claim if @mishap is not none or @climber.has_topped_out() { @choice is :nothing }
+  // A game keeps to one route.
+  claim every method { identical(@route, old @route) }
+  // Picking, cycling, choosing and cancelling change the choice, and nothing else.
+  claim every method except [commit, rewind] {
+    @climber == old @climber and @past == old @past and @mishap == old @mishap
+  }
 
 pub fn Game.new(take route: Route) -> Game {
+  claim identical(result.route, route) and result.climber == Climber.new(route.wall.start)
+  claim result.past.is_empty() and result.choice is :nothing and result.mishap is none
+
   climber = Climber.new(route.wall.start)
   Game { route, climber }
 }
@@ -103,9 +114,18 @@ pub fn Game.commit(edit self) {
       and @climber.grip.right == old @climber.grip.right - shown.cost.right
   }
 
-  // A fall that was shown happens, for the reason that was shown.
+  // A fall that was shown happens, for the reason and with the numbers that were shown.
   claim if (old self).preview() is some(shown) and shown.verdict is :falls(fall) {
-    @mishap?.fall == fall
+    @mishap == Mishap { stance: shown.stance, cost: shown.cost, fall }
+  }
+
+  // A move that holds adds the climber that it left to the past, and a fall changes neither.
+  claim if (old self).preview() is some(shown) {
+    if shown.verdict is :falls(_) {
+      @past == old @past and @climber == old @climber
+    } else {
+      @past == old @past + [old @climber]
+    }
   }
 
   // Nothing happens without a preview.
@@ -118,13 +138,20 @@ pub fn Game.commit(edit self) {
     :fell(fall) => @mishap = Mishap { stance: outcome.stance, cost: outcome.cost, fall }
     :held(next) => {
       @past.push(@climber)
-      (@climber, @mishap) = (next, none)
+      @climber = next
     }
   }
 }
 
 // Takes back the last move, whether it held or fell.
 pub fn Game.rewind(edit self) {
+  claim @choice is :nothing and @mishap is none
+  claim if old @mishap is none and not (old @past).is_empty() {
+    @past + [@climber] == old @past
+  } else {
+    @past == old @past and @climber == old @climber
+  }
+
   @choice = :nothing
   if @mishap is not none {
     @mishap = none
@@ -143,4 +170,43 @@ fn committed_and_rewound(take game: Game) -> Game {
   game.commit()
   game.rewind()
   game
+}
+
+// What a player can do, apart from rewinding.
+type Action = pick(Limb) | cycle(Int) | choose(Move) | cancel | commit
+
+// However many moves are made, with whatever choices between them, one rewind for each move and one
+// for a fall put everything back as it was.
+fn rewinding_undoes_any_play(start: Game, actions: [Action]) -> ProofOnly<Bool> {
+  require start.mishap is none
+  claim result
+
+  var game = copy start
+  for action in actions {
+    invariant has_come_from(game, start)
+
+    match action {
+      :pick(limb) => game.pick(limb)
+      :cycle(steps) => game.cycle(steps)
+      :choose(move) => game.choose(move)
+      :cancel => game.cancel()
+      :commit => game.commit()
+    }
+  }
+
+  if game.mishap is not none { game.rewind() }
+  while game.past.size > start.past.size {
+    invariant has_come_from(game, start) and game.mishap is none
+
+    game.rewind()
+  }
+
+  game.cancel()
+  proof_only(identical(game, Game { ..start, choice: :nothing }))
+}
+
+spec fn has_come_from(game: Game, start: Game) -> Bool {
+  identical(game.route, start.route)
+    and start.past.is_prefix_of(game.past)
+    and start.climber == (game.past.get(start.past.size) else game.climber)
 }
