@@ -26,6 +26,11 @@ pub type Game {
 }
   // Nothing can be chosen after a fall or a win.
   claim if @mishap is not none or @climber.has_topped_out() { @choice is :nothing }
+  // The climber only ever holds, has held, reaches for or falls from what's on the wall.
+  claim @route.wall.bears(@climber.stance)
+  claim every earlier in @past { @route.wall.bears(earlier.stance) }
+  claim if @choice is :move(:reach(_, hold)) { @route.wall.holds.has(hold) }
+  claim if @mishap is some(mishap) { @route.wall.bears(mishap.stance) }
   // A game keeps to one route.
   claim every method { identical(@route, old @route) }
   // Picking, cycling, choosing and cancelling change the choice, and nothing else.
@@ -45,6 +50,15 @@ pub fn Game.is_won(self) -> Bool {
   claim result
     == (@climber.stance.holds.left_hand.kind is :top
       and @climber.stance.holds.right_hand.kind is :top)
+
+  // The hands are then together, on the wall's only top hold.
+  claim if result {
+    every hold in @route.wall.holds {
+      if hold.kind is :top {
+        @climber.stance.holds.left_hand == hold and @climber.stance.holds.right_hand == hold
+      }
+    }
+  }
 
   @climber.has_topped_out()
 }

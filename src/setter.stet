@@ -30,10 +30,13 @@ pub type Route {
 }
   // Every route can be climbed under the player's rules.
   claim @wall.is_climbed_by(@line)
+  // It starts on its own holds, and has one top hold.
+  claim @wall.bears(@wall.start) and @wall.has_one_top()
 
-// Returns none unless the line climbs the wall.
+// Returns none unless the wall is well set and the line climbs it.
 pub fn Route.checked(seed: Int, grade: Grade, take wall: Wall, take line: List<Move>) -> Route? {
-  if wall.is_climbed_by(line) { Route { seed, grade, wall, line } } else { none }
+  if not wall.is_well_set() or not wall.is_climbed_by(line) { return none }
+  Route { seed, grade, wall, line }
 }
 
 const width = 440
@@ -56,7 +59,8 @@ pub fn set_route(seed: Int, grade: Grade) -> Route {
     start = Climber.new(wall.start)
     line = finder.find_line(wall, start, reserve: least) else continue
     if finder.find_line(wall, start, reserve: most) is not none { continue }
-    return Route.checked(seed, grade, wall, line) else panic("the finder's line doesn't climb")
+    return Route.checked(seed, grade, wall, line)
+      else panic("a wall is well set, and the finder's line climbs it")
   }
 }
 

@@ -1,3 +1,5 @@
+import ./fixtures
+
 test "a route's line gets to its one top hold, with the grip that its grade promises" {
   set_time_limit(120s)
   grade = each(Grade.all)
@@ -34,4 +36,18 @@ test "holds are on the wall and apart, and the climber starts on four of them" (
   }
 
   expect body.Limb.all.all(limb => wall.holds.has(wall.start.holds.of(limb)))
+}
+
+test "a route is refused if its line fails, it has two tops, or it starts off the wall" {
+  route = fixtures.short_route()
+  var wall = copy route.wall
+  expect Route.checked(0, :easy, wall, route.line) is not none
+  expect Route.checked(0, :easy, wall, [route.line[0]]) is none
+
+  two_tops = Wall { ..wall, holds: wall.holds + [fixtures.hold(150, 210, :top)] }
+  expect Route.checked(0, :easy, two_tops, route.line) is none
+
+  missing = wall.start.holds.of(each(body.Limb.all))
+  wall.holds.retain(hold => hold != missing)
+  expect Route.checked(0, :easy, wall, route.line) is none
 }

@@ -6,8 +6,39 @@ import ./holds { Hold }
 // The size is in cm.
 pub data Wall { width: Int, height: Int, holds: List<Hold>, start: Stance }
 
+// Whether both hands and both feet are on holds of this wall.
+pub spec fn Wall.bears(self, stance: Stance) -> Bool {
+  @holds.has(stance.holds.left_hand)
+    and @holds.has(stance.holds.right_hand)
+    and @holds.has(stance.holds.left_foot)
+    and @holds.has(stance.holds.right_foot)
+}
+
+pub spec fn Wall.has_one_top(self) -> Bool {
+  any top in @holds {
+    every hold in @holds { (hold.kind is :top) == (hold == top) }
+  }
+}
+
+// Whether the climb starts on this wall's own holds, and has just one place to finish.
+pub fn Wall.is_well_set(self) -> Bool {
+  claim result == (@bears(@start) and @has_one_top())
+
+  top = @holds.first_where(hold => hold.kind is :top) else return false
+  @holds.all(hold => hold.kind is not :top or hold == top)
+    and Limb.all.all(limb => @holds.has(@start.holds.of(limb)))
+}
+
 // The holds that this limb can move to, whether or not the move ends in a fall, highest first.
 pub fn Wall.targets(self, climber: Climber, limb: Limb) -> List<Hold> {
+  claim every hold in result {
+    @holds.has(hold) and climber.outcome(:reach(limb, hold)) is not none
+  }
+
+  claim every hold in @holds {
+    result.has(hold) or climber.outcome(:reach(limb, hold)) is none
+  }
+
   @holds
     .filter(hold => climber.outcome(:reach(limb, hold)) is not none)
     .sorted_by(hold => (-hold.at.y, hold.at.x))
