@@ -224,3 +224,24 @@ spec fn has_come_from(game: Game, start: Game) -> Bool {
     and start.past.is_prefix_of(game.past)
     and start.climber == (game.past.get(start.past.size) else game.climber)
 }
+
+// On any route, the game offers each move of the setter's line in turn, and making them wins it.
+fn every_route_can_be_won(route: Route) -> Bool {
+  claim result
+
+  var game = Game.new(route)
+  for at, move in route.line {
+    invariant identical(game.route, route) and game.mishap is none
+    invariant route.wall.leads_up(game.climber, route.line[at..])
+
+    if game.is_won() { return true }
+    if move is :reach(limb, hold) and not route.wall.targets(game.climber, limb).has(hold) {
+      return false
+    }
+
+    game.choose(move)
+    game.commit()
+  }
+
+  game.is_won()
+}

@@ -58,10 +58,23 @@ pub fn Wall.safe_moves(self, climber: Climber) -> List<(Move, Climber)> {
   found
 }
 
+pub spec fn Wall.leads_up(self, climber: Climber, line: [Move]) -> Bool {
+  move = line.first() else return climber.has_topped_out()
+  @has_hold_for(move) and climber.after(move) is some(next) and @leads_up(next, line[1..])
+}
+
+pub spec fn Wall.has_hold_for(self, move: Move) -> Bool {
+  if move is :reach(_, hold) { @holds.has(hold) } else { true }
+}
+
 // Plays a line of moves from the start, and says whether it gets to the top without a fall.
 pub fn Wall.is_climbed_by(self, line: [Move]) -> Bool {
+  claim result == @leads_up(Climber.new(@start), line)
+
   var climber = Climber.new(@start)
-  for move in line {
+  for at, move in line {
+    invariant @leads_up(climber, line[at..]) == @leads_up(Climber.new(@start), line)
+
     if move is :reach(_, hold) and not @holds.has(hold) { return false }
     climber = climber.after(move) else return false
   }
