@@ -31,6 +31,8 @@ pub type Game {
   claim every earlier in @past { @route.wall.bears(earlier.stance) }
   claim if @choice is :move(:reach(_, hold)) { @route.wall.holds.has(hold) }
   claim if @mishap is some(mishap) { @route.wall.bears(mishap.stance) }
+  // Only a move that's possible is ever chosen.
+  claim if @choice is :move(move) { @climber.outcome(move) is not none }
   // A game keeps to one route.
   claim every method { identical(@route, old @route) }
   // Picking, cycling, choosing and cancelling change the choice, and nothing else.
@@ -104,6 +106,13 @@ pub fn Game.cancel(edit self) { @choice = :nothing }
 
 // What `commit` would do. It's none if no move is chosen.
 pub fn Game.preview(self) -> Preview? {
+  claim (result is not none) == (@choice is :move(_))
+
+  // A safe move finishes the route or leaves another move that holds, and a dead end does neither.
+  claim if @choice is :move(move) and @climber.after(move) is some(next) {
+    result?.verdict == if @can_go_on(next) { Verdict.safe } else { :dead_end }
+  }
+
   :move(move) = @choice else return none
   outcome = try @climber.outcome(move)
   verdict: Verdict = match outcome.ending {
@@ -114,7 +123,15 @@ pub fn Game.preview(self) -> Preview? {
   Preview { stance: outcome.stance, cost: outcome.cost, verdict }
 }
 
+spec fn Game.can_go_on(self, climber: Climber) -> Bool {
+  climber.has_topped_out() or any move: Move {
+    @route.wall.has_hold_for(move) and climber.after(move) is not none
+  }
+}
+
 fn Game.is_dead_end(self, climber: Climber) -> Bool {
+  claim result == not @can_go_on(climber)
+
   not climber.has_topped_out() and @route.wall.safe_moves(climber).is_empty()
 }
 

@@ -46,10 +46,31 @@ pub fn Wall.targets(self, climber: Climber, limb: Limb) -> List<Hold> {
 
 // Each move that doesn't end in a fall, with the climber that it leaves.
 pub fn Wall.safe_moves(self, climber: Climber) -> List<(Move, Climber)> {
+  claim every (move, next) in result { @has_hold_for(move) and climber.after(move) == next }
+  claim if result.is_empty() {
+    every move: Move {
+      if @has_hold_for(move) { climber.after(move) is none }
+    }
+  }
+
   var found = List<(Move, Climber)>()
   if climber.after(:rest) is some(rested) { found.push((:rest, rested)) }
-  for limb in Limb.all {
-    for hold in @holds {
+  for limbs_done, limb in Limb.all {
+    invariant every (move, next) in found { @has_hold_for(move) and climber.after(move) == next }
+    invariant if found.is_empty() {
+      every tried: Limb {
+        every hold in @holds {
+          Int(tried) >= limbs_done or climber.after(:reach(tried, hold)) is none
+        }
+      }
+    }
+
+    for at, hold in @holds {
+      invariant every (move, next) in found { @has_hold_for(move) and climber.after(move) == next }
+      invariant if found.is_empty() {
+        every tried in @holds[..at] { climber.after(:reach(limb, tried)) is none }
+      }
+
       move: Move = :reach(limb, hold)
       if climber.after(move) is some(next) { found.push((move, next)) }
     }
