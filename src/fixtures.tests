@@ -1,5 +1,6 @@
 // Holds, walls and routes that several modules' tests use.
-import ./body { Limbs }
+import ./body { Limb, Limbs }
+import ./game { Game }
 import ./holds { Hold, Kind, Point }
 import ./setter { Route }
 import ./wall { Wall }
@@ -33,4 +34,51 @@ pub fn short_route() -> Route {
   top = hold(100, 210, :top)
   Route.checked(0, :easy, ladder(5, :crimp), [:reach(:left_hand, top), :reach(:right_hand, top)])
     else panic("that line climbs it")
+}
+
+// The game with each move that it offers chosen in turn.
+fn each_choice(take game: Game) -> List<Game> {
+  game.choose(:rest)
+  var games: List<Game> = [game]
+  for limb in Limb.all {
+    for target in game.route.wall.targets(game.climber, limb) {
+      game.choose(:reach(limb, target))
+      games.push(game)
+    }
+  }
+
+  games
+}
+
+// A game for each move that's offered all along two routes, and while tiring on a short one. They
+// have every kind of verdict, and leans to both sides.
+pub fn previews() -> List<Game> {
+  var games = List<Game>()
+  for route in [setter.set_route(5, :hard), setter.set_route(5, :extreme)] {
+    var climbing = Game.new(route)
+    for move in route.line {
+      games.append(each_choice(climbing))
+      climbing.choose(move)
+      climbing.commit()
+    }
+  }
+
+  var tiring = Game.new(short_route())
+  for rests in 0..=14 {
+    if rests >= 12 { games.append(each_choice(tiring)) }
+    tiring.choose(:rest)
+    tiring.commit()
+  }
+
+  games
+}
+
+test "the previews have every kind of verdict, and leans to both sides" {
+  shown = previews().filter_map(each => each.preview())
+  expect shown.any(each => each.verdict is :safe) and shown.any(each => each.verdict is :dead_end)
+  expect shown.any(each => each.verdict is :falls(:slipped(limb)) and limb.is_hand)
+  expect shown.any(each => each.verdict is :falls(:slipped(limb)) and not limb.is_hand)
+  expect shown.any(each => each.verdict is :falls(:fingers_gave_out(:left_hand)))
+  expect shown.any(each => each.verdict is :falls(:fingers_gave_out(:right_hand)))
+  expect shown.any(each => each.stance.lean() < 0) and shown.any(each => each.stance.lean() > 0)
 }

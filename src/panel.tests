@@ -1,3 +1,4 @@
+import extra/tui { Frame }
 import ./fixtures { hold, upright }
 
 fn leaning_mishap(fall: Fall) -> Mishap {
@@ -19,4 +20,95 @@ test "a fall names the limb, the hold and the numbers that caused it" {
     .starts_with("Your right hand gave out on the edge. It had 7 grip left, and the move took 10.")
   expect cause(leaning_mishap(:slipped(:left_foot)), grip)
     == "Your left foot slipped off the chip. You were leaning 25 cm right, and it only takes 24 cm."
+}
+
+// The panel, with as much room as the smallest terminal gives it.
+fn rendered(game: Game, notice: Str = "") -> Frame {
+  var session = ui.Session.new((width, 20))
+  session.render((edit provider) => with ui.View = edit provider { show(game, notice) })
+}
+
+fn lines(frame: Frame, from: Int, to: Int) -> List<Text> {
+  frame.text().lines()[from..to].map(line => "{line.trim_end()}")
+}
+
+fn committed(take game: Game) -> Game {
+  game.commit()
+  game
+}
+
+fn named(hold: Hold) -> Text { "{hold.kind.glyph} {hold.kind.name}" }
+
+// A plain model of the lines about balance. Each cell of the gauge has the next 5 cm from the hips.
+fn balance_lines(stance: Stance) -> List<Text> {
+  (left, right) = (stance.holds.left_foot, stance.holds.right_foot)
+  (low, high) =
+    (min(left.at.x, right.at.x) - stance.hips.x, max(left.at.x, right.at.x) - stance.hips.x)
+  weight: Text = if low > 0 {
+    "leaning {low} cm left"
+  } else if high < 0 {
+    "leaning {-high} cm right"
+  } else {
+    "over your feet"
+  }
+
+  var gauge = ""
+  for cm in -75..0 by 5 {
+    gauge.add(if low <= cm + 4 and cm <= high { "━" } else { "·" })
+  }
+
+  gauge.add("◆")
+  for cm in 1..=75 by 5 {
+    gauge.add(if low <= cm + 4 and cm <= high { "━" } else { "·" })
+  }
+
+  ["Feet       {named(left)} {named(right)}", "Weight     {weight}", gauge]
+}
+
+// A plain model of a grip bar, with a cell for each 5 grip.
+fn bar(before: Int, after: Int) -> Text {
+  var cells = ""
+  for grip in 0..100 by 5 {
+    cells.add(
+      if grip < min(before, after) { "█" } else if grip < max(before, after) { "▒" } else { "·" }
+    )
+  }
+
+  if before == after { "{cells} {before}" } else { "{cells} {before} → {after}" }
+}
+
+fn expect_to_show(frame: Frame, stance: Stance, before: Hands, after: Hands) {
+  expect lines(frame, 4, 8) == [
+    "Left hand  {named(stance.holds.left_hand)}",
+    bar(before.left, after.left),
+    "Right hand {named(stance.holds.right_hand)}",
+    bar(before.right, after.right),
+  ]
+
+  expect lines(frame, 9, 12) == balance_lines(stance)
+  color: Color = if frame.text().contains("over your feet") { :green } else { :red }
+  expect frame.runs()[10].last()?.style.color == color and color_of(frame, 11, "◆") == color
+}
+
+fn color_of(frame: Frame, row: Int, text: Str) -> Color? {
+  frame.runs()[row].first_where(run => run.text.contains(text))?.style.color
+}
+
+test "the holds, grip and balance in a preview are those that the move ends with" {
+  set_time_limit(120s)
+  for game in fixtures.previews() {
+    (next, grip) = (committed(game), game.climber.grip)
+    if next.mishap is some(mishap) {
+      left = Hands {
+        left: max(grip.left - mishap.cost.left, 0),
+        right: max(grip.right - mishap.cost.right, 0),
+      }
+
+      expect_to_show(rendered(game), mishap.stance, grip, left)
+      expect_to_show(rendered(next), mishap.stance, grip, left)
+    } else {
+      expect_to_show(rendered(game), next.climber.stance, grip, next.climber.grip)
+      expect_to_show(rendered(next), next.climber.stance, next.climber.grip, next.climber.grip)
+    }
+  }
 }
