@@ -112,3 +112,48 @@ test "the holds, grip and balance in a preview are those that the move ends with
     }
   }
 }
+
+// The words from this row down, with their line breaks taken out.
+fn prose(frame: Frame, row: Int) -> Text {
+  frame.text().lines()[row..].join(" ").words().list().join(" ")
+}
+
+test "a verdict's words and color say what then happens" {
+  set_time_limit(120s)
+  for game in fixtures.previews() {
+    (frame, next) = (rendered(game), committed(game))
+    (words, color): (Text, Color) = if next.mishap is some(mishap) {
+      kind = mishap.stance.holds.of(mishap.fall.limb()).kind
+      match mishap.fall {
+        :slipped(limb) => ("FALL Your {limb.title} would slip off the {kind.name}.", :red)
+        :fingers_gave_out(limb) => ("FALL Your {limb.title} would give out.", :red)
+      }
+    } else if next.is_won() or not next.route.wall.safe_moves(next.climber).is_empty() {
+      ("SAFE Press Enter to commit.", :green)
+    } else {
+      ("DEAD END This holds, but every move after it is a fall.", :yellow)
+    }
+
+    action: Text = if game.choice is :move(:reach(limb, to)) {
+      "{limb.title} to {named(to)} "
+    } else {
+      "rest"
+    }
+
+    expect prose(frame, 13).lower_ascii().starts_with(action)
+    expect prose(frame, 14) == words and color_of(frame, 14, words[..4]) == color
+  }
+}
+
+test "every fall is explained in full, even with a hint under it on the smallest terminal" {
+  for game in fixtures.previews() {
+    fallen = committed(game)
+    mishap = fallen.mishap else continue
+    (limb, why) = (mishap.fall.limb(), cause(mishap, game.climber.grip))
+    expect why.starts_with("Your {limb.title} ")
+      and why.contains(mishap.stance.holds.of(limb).kind.name)
+    frame = rendered(fallen, "Hint: rewind 10 moves.")
+    expect prose(frame, 13) == "YOU FELL {why} Press u to rewind. Hint: rewind 10 moves."
+    expect color_of(frame, 13, "YOU FELL") == :red
+  }
+}

@@ -29,6 +29,12 @@ pub table verdict_color(verdict: Verdict) -> Color {
   :falls(_) => :red
 }
 
+// Only a safe move is green, and only a fall is red.
+claim every verdict: Verdict {
+  (verdict_color(verdict) is :green) == (verdict is :safe)
+    and (verdict_color(verdict) is :red) == (verdict is :falls(_))
+}
+
 fn on_rock(color: Color) -> Style { Style { color, background: rock } }
 
 // The picture is centered `look_up` cm above the climber's shoulders.
