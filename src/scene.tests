@@ -1,5 +1,5 @@
 import ./fixtures
-import ./screens { Picture }
+import ./screens { Line, Picture }
 import ./setter
 
 fn drawn(game: Game, size: (Int, Int) = (47, 20)) -> Frame {
@@ -56,5 +56,45 @@ test "the brackets have the color of what then happens, and a fall marks the hol
     if next.mishap is some(mishap) {
       expect_marks(Picture.new(drawn(next)), mishap.stance.holds.of(mishap.fall.limb()), "!!", :red)
     }
+  }
+}
+
+test "the figure on the screen is the pose, at each step of a move and a fall" {
+  set_time_limit(120s)
+  (size, cm_per_dot) = each(((47, 20), 5.0), ((113, 50), 2.1))
+  games = fixtures.previews()
+  for index in 0..games.size by 5 {
+    var game = copy games[index]
+    (from, to) = (game.climber.stance, game.preview()?.stance else panic("a move is chosen"))
+    game.commit()
+    drop = if game.mishap is none { 0 } else { 20 }
+    figure = pose.between(from, to, index % (pose.steps + 1)).lowered(drop)
+    var frame = Frame.new(size)
+    draw(edit frame, game, figure)
+    Picture.new(frame, cm_per_dot).expect_figure(figure)
+  }
+}
+
+test "a preview lights up its limb, and hangs the plumb line where the move would leave the hips" {
+  set_time_limit(120s)
+  games = fixtures.previews()
+  for index in 0..games.size by 5 {
+    game = games[index]
+    :move(:reach(limb, hold)) = game.choice else continue
+    (shown, figure) = (Picture.new(drawn(game, (113, 50)), 2.1), Pose.of(game.climber.stance))
+    lit = shown.dots(picked_color)
+    shown.expect_figure(figure, lit)
+
+    // A cell has one color, so the light can spill onto the dots of another bone in that cell.
+    lines = screens.bones(figure, limb) + [Line { from: figure.tip(limb), to: spot(hold.at) }]
+    expect lit.all(dot => shown.is_on(dot, lines, spill: 3.2))
+    expect lit.any(dot => shown.is_on(dot, lines[..1]))
+      and lit.any(dot => shown.is_on(dot, lines[1..2]))
+
+    to = game.preview()?.stance else panic("a move is chosen")
+    (green, red) = (shown.dots(:numbered(71)), shown.dots(:numbered(203)))
+    expect green.is_empty() == (to.lean() != 0) and red.is_empty() == (to.lean() == 0)
+    plumb = Line { from: spot(to.hips), to: spot(Point { ..to.hips, y: 0 }) }
+    expect (green + red).all(dot => shown.is_on(dot, [plumb]))
   }
 }
