@@ -25,6 +25,9 @@ pub fn Motion.advance(edit self) { @ticks += 1 }
 
 // The figure makes the move, and then drops if it was a fall.
 pub fn Motion.figure(self, game: Game) -> Pose {
+  // Unless the climber has fallen, the figure comes to rest in the climber's stance.
+  claim if game.mishap is none and not @is_playing(game) { result.shows(game.climber.stance) }
+
   to = destination(game)
   figure = pose.between(@from, to, min(@ticks, pose.steps))
   if game.mishap is none { return figure }

@@ -25,6 +25,15 @@ pub type Pose { hips: Point, tips: Limbs<Point> }
   claim fits(:left_foot, @hips, @tips.left_foot)
   claim fits(:right_foot, @hips, @tips.right_foot)
 
+// Whether the hips, hands and feet are exactly where this stance has them.
+pub spec fn Pose.shows(self, stance: Stance) -> Bool {
+  is_at(@hips, stance.hips) and every limb: Limb { is_at(@tips.of(limb), stance.holds.of(limb).at) }
+}
+
+spec fn is_at(point: Point, cm: Point) -> Bool {
+  point.x == cm.x * steps and point.y == cm.y * steps
+}
+
 pub fn Pose.of(stance: Stance) -> Pose { between(stance, stance, 0) }
 
 // The hips and any limb that moves go in straight lines.
@@ -36,6 +45,10 @@ pub fn between(from: Stance, to: Stance, step: Step) -> Pose {
         and result.tips.of(limb).y == from.holds.of(limb).at.y * steps
     }
   }
+
+  // The move starts in one stance and ends in the other.
+  claim if step == 0 { result.shows(from) }
+  claim if step == steps { result.shows(to) }
 
   (a, b) = (from.holds, to.holds)
   proof stays_in_reach(:left_hand, from, to, step)

@@ -38,3 +38,12 @@ test "a move starts on one hold and ends on the other" {
   expect between(from, to, 4).tip(:left_hand) == Spot { x: 70.0, y: 180.0 }
   expect between(from, to, steps).lowered(50).tip(:left_hand) == Spot { x: 60.0, y: 150.0 }
 }
+
+test "limbs are drawn from the shoulders and hips to their holds" {
+  pose = Pose.of(body.settle(upright()) else panic("it fits"))
+  expect pose.torso() == Spot { x: 100.0, y: 85.0 }
+  expect Limb.all.map(limb => (pose.root(limb).x, pose.root(limb).y))
+    == [(85.0, 135.0), (115.0, 135.0), (90.0, 85.0), (110.0, 85.0)]
+  expect Limb.all.map(limb => (pose.tip(limb).x, pose.tip(limb).y))
+    == [(80.0, 160.0), (120.0, 160.0), (80.0, 20.0), (120.0, 20.0)]
+}

@@ -1,16 +1,18 @@
 // These tests play as a person does, by typing keys and reading the screen.
 import random
+import extra/tui { Frame }
 import ./climb
 import ./holds
+import ./pose { Pose }
+import ./screens { Picture }
 import ./setter { Grade }
 
 type Player { app: App, session: ui.Session }
 
-fn Player.new(seed: Int, grade: Grade) -> Player {
-  Player {
-    app: App.new(setter.set_route(seed, grade)),
-    session: ui.Session.new((min_columns, min_rows)),
-  }
+fn Player.new(seed: Int, grade: Grade) -> Player { Player.on(setter.set_route(seed, grade)) }
+
+fn Player.on(route: Route) -> Player {
+  Player { app: App.new(route), session: ui.Session.new((min_columns, min_rows)) }
 }
 
 // Returns the text on the screen after these keys, once the figure has stopped moving.
@@ -25,8 +27,10 @@ fn Player.press(edit self, keys: Str) -> ignorable Text {
   screen
 }
 
-fn Player.look(edit self) -> Text {
-  @session.render((edit provider) => with ui.View = edit provider { show(edit @app) }).text()
+fn Player.look(edit self) -> Text { @frame().text() }
+
+fn Player.frame(edit self) -> Frame {
+  @session.render((edit provider) => with ui.View = edit provider { show(edit @app) })
 }
 
 fn Player.play(edit self, move: climb.Move) {
@@ -145,4 +149,19 @@ test "a terminal that's too small says so, and the climb waits" {
   player.press("")
   player.session.resize((min_columns, min_rows))
   expect player.press("") == before
+}
+
+test "a move is played out from the old stance to the new, and a rewind plays it back" {
+  var player = Player.new(1, :easy)
+  player.press("h")
+  for key in ["\r", "u"] {
+    from = player.app.game.climber.stance
+    player.session.send_keys(key)
+    for step in 0..=pose.steps {
+      picture = Picture.new(player.frame())
+      expect player.app.game.climber.stance != from
+      picture.expect_figure(pose.between(from, player.app.game.climber.stance, step))
+      player.session.advance(motion.tick)
+    }
+  }
 }
