@@ -1,7 +1,8 @@
 // These tests play as a person does, by typing keys and reading the screen.
 import random
-import extra/tui { Frame }
+import extra/tui { Frame, Run }
 import ./climb
+import ./fixtures
 import ./holds
 import ./pose { Pose }
 import ./screens { Picture }
@@ -164,4 +165,70 @@ test "a move is played out from the old stance to the new, and a rewind plays it
       player.session.advance(motion.tick)
     }
   }
+}
+
+const choosing_keys: List<Text> = ["f", "j", "v", "n", "r", "h", "\x1b[A", "\x1b[B", "\x1b[5~", "x"]
+
+// The model is a stack, with the screen as it was after each move that hasn't been taken back.
+test "whatever is typed, cancelling and rewinding bring back the screen, colors and all" (
+  seed: Int,
+) {
+  set_time_limit(120s)
+  var rng = random.new(seed)
+  var player = if seed % 2 == 0 {
+    Player.new(seed, :easy)
+  } else {
+    Player.on(fixtures.short_route())
+  }
+
+  player.press("")
+  var seen: List<List<List<Run>>> = [player.frame().runs()]
+  for _ in 0..40 {
+    var keys = ""
+    for _ in 0..rng.below(4) { keys.add(choosing_keys[rng.below(choosing_keys.size)]) }
+    preview = player.press(keys)
+    word = ["SAFE", "DEAD END", "FALL"].first_where(each => preview.contains(each))
+    key = ["\x1b", "u", "\x7f", "\r", " ", "\r", " ", "\r", " "][rng.below(9)]
+    screen = player.press(key)
+    if key is "\r" | " " and word is not none {
+      expect screen.contains("YOU FELL") == (word == "FALL")
+      seen.push(player.frame().runs())
+    } else if key is "u" | "\x7f" and seen.size > 1 {
+      _ = seen.pop()
+    }
+
+    player.press("\x1b")
+    expect player.frame().runs() == seen.last()
+    stance = player.app.game.climber.stance
+    if not screen.contains("YOU FELL") {
+      Picture.new(player.frame()).expect_figure(Pose.of(stance))
+    }
+
+    expect screen.contains("TOPPED OUT")
+      == (stance.holds.left_hand.kind is :top and stance.holds.right_hand.kind is :top)
+  }
+}
+
+test "a win can be rewound, one hand at a time" {
+  var player = Player.on(fixtures.short_route())
+  (start, one_hand) = (player.press(""), player.press("f\r"))
+  expect not one_hand.contains("TOPPED OUT") and player.press("j\r").contains("TOPPED OUT")
+  expect player.press("u") == one_hand and player.press("u") == start
+}
+
+test "after a fall, the hint's count of rewinds leads back to a way up" {
+  var player = Player.on(fixtures.short_route())
+  expect player.press("r\r".repeat(15)).contains("YOU FELL")
+  expect player.press("h").contains("Hint: rewind 4 moves.")
+  expect player.press("uuuh").contains("Hint: rewind 1 move.")
+  expect player.press("uh\rh\r").contains("TOPPED OUT")
+}
+
+test "q quits from a terminal that's too small" {
+  var player = Player.new(1, :easy)
+  player.session.resize((40, 10))
+  player.press("x")
+  expect not player.session.has_quit()
+  player.press("q")
+  expect player.session.has_quit()
 }
