@@ -124,3 +124,10 @@ test "a move's cost follows from the holds and the lean that it ends on" {
       == Hands { left: effort.ceil_div(40), right: effort.ceil_div(20) }
   }
 }
+
+test "both hands pay for the lean that a move ends with, and not the one that it began with" {
+  climber = climber_on(upright(:edge).replacing(:left_hand, hold(140, 160, :edge)))
+  expect climber.stance.lean() == 0
+  expect climber.outcome(:reach(:right_hand, hold(220, 140, :edge)))?.cost
+    == Hands { left: 18, right: 9 }
+}

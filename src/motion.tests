@@ -30,3 +30,16 @@ test "a fall stops at the ground" {
 
   expect figures.first()?.tip(:left_foot).y == 20.0 and figures.last()?.tip(:left_foot).y == 0.0
 }
+
+test "a fall is drawn from the stance that the move tried for, and drops without changing shape" {
+  for chosen in fixtures.previews() {
+    shown = chosen.preview() else panic("a move is chosen")
+    if shown.verdict is not :falls(_) { continue }
+    var game = copy chosen
+    figures = film(edit game)
+    tried = Pose.of(shown.stance)
+    expect figures[0] == Pose.of(chosen.climber.stance) and figures[pose.steps] == tried
+    lowest_foot = min(shown.stance.holds.left_foot.at.y, shown.stance.holds.right_foot.at.y)
+    expect figures.last() == tried.lowered(min(110, lowest_foot))
+  }
+}

@@ -77,6 +77,13 @@ fn bar(before: Int, after: Int) -> Text {
   if before == after { "{cells} {before}" } else { "{cells} {before} → {after}" }
 }
 
+// The solid part warns of the grip that's left afterward, and the shaded part is red for a loss.
+fn expect_bar_colors(frame: Frame, row: Int, before: Int, after: Int) {
+  warning: Color = if after <= 20 { :red } else if after <= 50 { :yellow } else { :green }
+  if color_of(frame, row, "█") is some(color) { expect color == warning }
+  if color_of(frame, row, "▒") is some(color) { expect (color is :red) == (after < before) }
+}
+
 fn expect_to_show(frame: Frame, stance: Stance, before: Hands, after: Hands) {
   expect lines(frame, 4, 8) == [
     "Left hand  {named(stance.holds.left_hand)}",
@@ -85,6 +92,8 @@ fn expect_to_show(frame: Frame, stance: Stance, before: Hands, after: Hands) {
     bar(before.right, after.right),
   ]
 
+  expect_bar_colors(frame, 5, before.left, after.left)
+  expect_bar_colors(frame, 7, before.right, after.right)
   expect lines(frame, 9, 12) == balance_lines(stance)
   color: Color = if frame.text().contains("over your feet") { :green } else { :red }
   expect frame.runs()[10].last()?.style.color == color and color_of(frame, 11, "◆") == color

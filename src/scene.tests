@@ -98,3 +98,20 @@ test "a preview lights up its limb, and hangs the plumb line where the move woul
     expect (green + red).all(dot => shown.is_on(dot, [plumb]))
   }
 }
+
+test "just the holds in use are filled in, and just those in reach are underlined" {
+  set_time_limit(120s)
+  games = fixtures.previews()
+  for index in 0..games.size by 20 {
+    game = games[index]
+    (shown, on) = (Picture.new(drawn(game)), game.climber.stance.holds)
+    for hold in game.route.wall.holds {
+      cell = shown.at(spot(hold.at)) else continue
+      is_in_reach = game.choice is :move(:reach(limb, _))
+        and game.climber.outcome(:reach(limb, hold)) is not none
+      expect "{cell.glyph}" == hold.kind.glyph and cell.style.underline == is_in_reach
+      expect cell.style.reverse
+        == [on.left_hand, on.right_hand, on.left_foot, on.right_foot].has(hold)
+    }
+  }
+}

@@ -49,6 +49,8 @@ test "the keys pick a limb, aim it both ways, and cancel" {
   expect player.press("j").contains("Right hand to") and player.press("").contains(" 1/")
   expect player.press("\x1b[C").contains(" 2/")
   expect player.press("\x1b[D").contains(" 1/")
+  expect player.press("\x1b[B").contains(" 2/")
+  expect player.press("\x1b[A").contains(" 1/")
   expect player.press("f").contains("Left hand to")
   expect player.press("v").contains("Left foot to")
   expect player.press("n").contains("Right foot to")
