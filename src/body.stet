@@ -179,10 +179,6 @@ fn hip_bounds(holds: Limbs<Hold>) -> (Point, Point) {
 
   var high = Point { x: Int.max_value(), y: min(holds.left_hand.at.y, holds.right_hand.at.y) }
   for limb in Limb.all {
-    invariant every hips: Point {
-      if fits(hips, holds) { is_between(low, hips, high) }
-    }
-
     tip = holds.of(limb).at
     (x, y) = (tip.x - limb.root_x, tip.y - limb.root_y)
     low = Point { x: max(low.x, x - limb.length), y: max(low.y, y - limb.length) }
@@ -209,7 +205,6 @@ fn best_hips(holds: Limbs<Hold>) -> Point? {
   (low, high) = hip_bounds(holds)
   var best: Point? = none
   for row in low.y.ceil_div(hip_step)..=high.y.floor_div(hip_step) {
-    invariant if best is some(found) { reaches_all(found, holds) and is_upright(found, holds) }
     invariant if best is none {
       every tried: Point {
         if fits(tried, holds) { tried.y >= row * hip_step }

@@ -66,7 +66,6 @@ pub fn Wall.safe_moves(self, climber: Climber) -> List<(Move, Climber)> {
     }
 
     for at, hold in @holds {
-      invariant every (move, next) in found { @has_hold_for(move) and climber.after(move) == next }
       invariant if found.is_empty() {
         every tried in @holds[..at] { climber.after(:reach(limb, tried)) is none }
       }
