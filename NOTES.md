@@ -11,12 +11,15 @@
 4. Leaning further out never spares my fingers, and resting in balance on a big hold never tires them.
 5. The route is finished when both of my hands are on the top hold, and only then.
 6. A fall tells me what gave out, and rewinding puts me back exactly as I was.
+7. I slip when I lean past what a hold takes, and only then.
+8. I only ever hold what's on the wall, and choosing a move changes nothing until I commit it.
 
 ## Other rules that a player would notice
 - An arm reaches 65 cm from its shoulder, and a leg 85 cm from its hip. The hips stay at least 25 cm above both feet, and no higher than either hand.
 - A left hand or foot can cross at most 20 cm past the right one. A hand and a foot never share a hold.
 - A move's cost, and whether anything slips, depend on the stance that it ends in. There's no chance in either.
 - A rest counts as a move. It gives a hand on a big hold 35 grip, less one for each cm of lean. A hand on a small hold, or one that's leaning 35 cm or more, keeps tiring.
+- A grip bar takes its color from the grip that the move would leave: yellow at 50 or less, and red at 20 or less.
 - A move that's shown as a fall can still be committed. Rewinding is free, as far back as the start, and works after a win too.
 - A grade is a range for how much grip the route finder can keep in hand all the way up. Par is the length of the finder's line, which can sometimes be beaten.
 - A hint may ask for a rewind where a way up exists that the finder missed.
