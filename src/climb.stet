@@ -118,6 +118,8 @@ pub fn Climber.outcome(self, move: Move) -> Outcome? {
 
 // Returns the climber after this move, or none if it's impossible or ends in a fall.
 pub fn Climber.after(self, move: Move) -> Climber? {
+  claim if @outcome(move)?.ending is some(:held(next)) { result == next } else { result is none }
+
   :held(climber) = (try @outcome(move)).ending else return none
   climber
 }

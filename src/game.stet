@@ -108,6 +108,15 @@ pub fn Game.cancel(edit self) { @choice = :nothing }
 pub fn Game.preview(self) -> Preview? {
   claim (result is not none) == (@choice is :move(_))
 
+  // It shows the stance, the cost and any fall that the rules give.
+  claim if result is some(shown)
+      and @choice is :move(move)
+      and @climber.outcome(move) is some(real) {
+    shown.stance == real.stance
+      and shown.cost == real.cost
+      and if real.ending is :fell(fall) { shown.verdict == :falls(fall) } else { true }
+  }
+
   // A safe move finishes the route or leaves another move that holds, and a dead end does neither.
   claim if @choice is :move(move) and @climber.after(move) is some(next) {
     result?.verdict == if @can_go_on(next) { Verdict.safe } else { :dead_end }
