@@ -8,6 +8,9 @@ import ./pose { Pose }
 import ./screens { Picture }
 import ./setter { Grade }
 
+const page_up = "\x1b[5~"
+const page_down = "\x1b[6~"
+
 type Player { app: App, session: ui.Session }
 
 fn Player.new(seed: Int, grade: Grade) -> Player { Player.on(setter.set_route(seed, grade)) }
@@ -138,9 +141,30 @@ test "the player can look at the whole wall, and the next key looks back" {
   var player = Player.new(1, each(Grade.all))
   before = player.press("j")
   expect not before.contains("★")
-  expect player.press("\x1b[5~".repeat(9)).contains("★")
-  expect player.press("\x1b[6~".repeat(4)) == before
-  expect player.press("\x1b[5~x") == before
+  expect player.press(page_up.repeat(9)).contains("★")
+  expect player.press(page_down.repeat(4)) == before
+  expect player.press(page_up + "x") == before
+}
+
+test "the top can be looked at after a fall" {
+  var player = Player.new(0, :moderate)
+  expect player.press("nnnn\rh\rff\rvv\rh\rh\rvvvv\rnn\rh\rh\rfff\r").contains("YOU FELL")
+  expect player.press(page_up.repeat(9)).contains("★")
+}
+
+test "the ground can be looked at from just off it" {
+  var player = Player.new(24, :hard)
+  player.press("h\rh\r")
+  expect player.press(page_down.repeat(9)).contains("▀")
+}
+
+test "on a tall terminal, the first press of Page Up or Page Down moves the picture" {
+  var player = Player.new(1, :extreme)
+  player.session.resize((80, 40))
+  bottom = player.press("")
+  expect player.press(page_up) != bottom
+  top = player.press(page_up.repeat(9))
+  expect player.press(page_down) != top
 }
 
 test "a terminal that's too small says so, and the climb waits" {
