@@ -167,6 +167,68 @@ test "on a tall terminal, the first press of Page Up or Page Down moves the pict
   expect player.press(page_down) != top
 }
 
+// The rows of the wall's picture, without the panel or the line of keys.
+fn wall_rows(screen: Str, columns: Int) -> List<Text> {
+  lines = screen.lines()
+  lines[..lines.size - 1].map(line => {
+    line.pad_end(columns).char_list()[..columns - panel.width].map(glyph => "{glyph}").join("")
+  })
+}
+
+// Whether `upper` shows a higher part of the wall, and shares at least a third of it with `lower`.
+fn is_just_above(upper: [Text], lower: [Text]) -> Bool {
+  for shift in 1..=2 * lower.size / 3 {
+    if upper[shift..] == lower[..lower.size - shift] { return true }
+  }
+
+  false
+}
+
+// Takes the first fall that's on offer, if there is one.
+fn Game.try_to_fall(edit self) {
+  for limb in Limb.all {
+    for hold in @route.wall.targets(@climber, limb) {
+      if @climber.after(:reach(limb, hold)) is not none { continue }
+      @choose(:reach(limb, hold))
+      return @commit()
+    }
+  }
+}
+
+type Columns = Int where 80 <= it <= 160
+type Rows = Int where 21 <= it <= 50
+
+test "wherever the climber is, each page key shows more of the wall until its end is in sight" (
+  columns: Columns,
+  rows: Rows,
+  moves: u8,
+  falls: Bool,
+  starts_upward: Bool,
+) {
+  set_time_limit(120s)
+  route = setter.set_route(5, :hard)
+  var player = Player.on(route)
+  player.session.resize((columns, rows))
+  for move in route.line[..Int(moves) % (route.line.size + 1)] {
+    player.app.game.choose(move)
+    player.app.game.commit()
+  }
+
+  if falls { player.app.game.try_to_fall() }
+  var seen = wall_rows(player.press(""), columns)
+  for is_upward in [starts_upward, not starts_upward, starts_upward] {
+    (key, end) = if is_upward { (page_up, "★") } else { (page_down, "▀") }
+    for _ in 0..5 {
+      next = wall_rows(player.press(key), columns)
+      has_moved = if is_upward { is_just_above(next, seen) } else { is_just_above(seen, next) }
+      expect has_moved or (next == seen and seen.any(row => row.contains(end)))
+      seen = next
+    }
+
+    expect seen.any(row => row.contains(end))
+  }
+}
+
 test "a terminal that's too small says so, and the climb waits" {
   var player = Player.new(1, :easy)
   before = player.press("j")
