@@ -21,6 +21,7 @@
 - A rest counts as a move. It gives a hand on a big hold 35 grip, less one for each cm of lean. A hand on a small hold, or one that's leaning 35 cm or more, keeps tiring.
 - A grip bar takes its color from the grip that the move would leave: yellow at 50 or less, and red at 20 or less.
 - A move that's shown as a fall can still be committed. Rewinding is free, as far back as the start, and works after a win too.
+- Page Up and Page Down move the picture 2 m from what it shows, as far as the top or the ground. Any other key looks back at the climber.
 - A grade is a range for how much grip the route finder can keep in hand all the way up. Par is the length of the finder's line, which can sometimes be beaten.
 - A hint may ask for a rewind where a way up exists that the finder missed.
 - Nothing is saved. A wall is known by its seed and grade, and quitting doesn't ask first.

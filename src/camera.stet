@@ -27,6 +27,9 @@ pub fn Camera.new(wall: Wall, columns: Int, rows: Int, focus: F64) -> Camera {
   }
 }
 
+// The height in the middle of the frame. Near the ground or the top, that isn't the `focus`.
+pub fn Camera.middle(self, rows: Int) -> F64 { (F64(@ground - rows / 2) + 0.5) * 4.0 * @cm_per_dot }
+
 fn whole(number: F64) -> Int {
   number.floor().to_int() else panic("places on a wall are finite")
 }

@@ -37,12 +37,16 @@ claim every verdict: Verdict {
 
 fn on_rock(color: Color) -> Style { Style { color, background: rock } }
 
-// The picture is centered `look_up` cm above the climber's shoulders.
-pub fn draw(edit frame: Frame, game: Game, figure: Pose, look_up: Int = 0) {
+// The camera follows the figure's shoulders, unless the player is looking at another height.
+pub fn camera_for(wall: Wall, columns: Int, rows: Int, figure: Pose, looking_at: F64?) -> Camera {
+  focus = looking_at else figure.root(:left_hand).y
+  fitted = Camera.new(wall, columns - ruler_columns, rows, focus)
+  Camera { ..fitted, left: fitted.left + ruler_columns }
+}
+
+pub fn draw(edit frame: Frame, game: Game, figure: Pose, looking_at: F64? = none) {
   wall = game.route.wall
-  focus = figure.root(:left_hand).y + F64(look_up)
-  fitted = Camera.new(wall, frame.columns - ruler_columns, frame.rows, focus)
-  camera = Camera { ..fitted, left: fitted.left + ruler_columns }
+  camera = camera_for(wall, frame.columns, frame.rows, figure, looking_at)
   draw_rock(edit frame, camera, wall)
 
   if game.choice is :move(:reach(limb, hold)) {

@@ -24,15 +24,16 @@ const min_columns = 80
 const min_rows = 21
 
 // How far each press of Page Up or Page Down looks, in cm.
-const look_step = 200
+const look_step = 200.0
 
-// `notice` and `look_up` only last until the next key.
+// `looking_at` is a height that the player has paged to. It and `notice` only last until the next
+// key.
 pub type App {
   game: Game,
   motion: Motion,
   coach: Coach,
   notice: Text = "",
-  look_up: Int = 0,
+  looking_at: F64? = none,
   dialog: Dialog? = none,
 }
 
@@ -52,9 +53,7 @@ pub fn show(edit app: App) {
 fn play(edit app: App) {
   if app.motion.is_playing(app.game) and ui.every("motion", motion.tick) { app.motion.advance() }
   ui.row(height: :fill, gap: 1, () => {
-    ui.canvas(
-      (edit frame) => scene.draw(edit frame, app.game, app.motion.figure(app.game), app.look_up)
-    )
+    ui.with_size((columns, rows) => show_wall(edit app, columns, rows))
     panel.show(app.game, app.notice)
   })
 
@@ -65,6 +64,15 @@ fn play(edit app: App) {
     :help => help_dialog(edit app)
     :new_wall => new_wall_dialog(edit app)
   }
+}
+
+// The page keys go on from what's in the picture, so only the camera decides where the wall ends.
+fn show_wall(edit app: App, columns: Int, rows: Int) {
+  figure = app.motion.figure(app.game)
+  middle = scene.camera_for(app.game.route.wall, columns, rows, figure, app.looking_at).middle(rows)
+  if ui.is_pressed(:page_up) { app.looking_at = middle + look_step }
+  if ui.is_pressed(:page_down) { app.looking_at = middle - look_step }
+  ui.canvas((edit frame) => scene.draw(edit frame, app.game, figure, app.looking_at))
 }
 
 fn help_dialog(edit app: App) {
@@ -95,7 +103,7 @@ fn new_wall_dialog(edit app: App) {
 
 fn handle_keys(edit app: App) {
   ui.intercept_keys(event => {
-    if event is not :key(:page_up | :page_down, _) { app.look_up = 0 }
+    if event is not :key(:page_up | :page_down, _) { app.looking_at = none }
     app.notice.clear()
     false
   })
@@ -110,8 +118,6 @@ fn handle_keys(edit app: App) {
   if ui.is_pressed(:escape) { app.game.cancel() }
   if ui.is_pressed(:enter) or ui.is_pressed(:char(' ')) { app.commit() }
   if ui.is_pressed(:char('u')) or ui.is_pressed(:backspace) { app.rewind() }
-  if ui.is_pressed(:page_up) { app.look(look_step) }
-  if ui.is_pressed(:page_down) { app.look(-look_step) }
   if ui.is_pressed(:char('h')) { app.ask_for_hint() }
   if ui.is_pressed(:char('?')) { app.dialog = :help }
   if ui.is_pressed(:char('w')) { app.dialog = :new_wall }
@@ -140,9 +146,4 @@ fn App.ask_for_hint(edit self) {
       @notice = "Hint: rewind {moves.with_noun("move", "moves")}."
     }
   }
-}
-
-fn App.look(edit self, cm: Int) {
-  hips = @game.climber.stance.hips.y
-  if 0 <= hips + @look_up + cm <= @game.route.wall.height { @look_up += cm }
 }
