@@ -166,3 +166,13 @@ test "every fall is explained in full, even with a hint under it on the smallest
     expect color_of(frame, 13, "YOU FELL") == :red
   }
 }
+
+test "the heading has the wall, the higher hand's height, the moves made and par" {
+  var game = Game.new(fixtures.short_route())
+  expect lines(rendered(game), 1, 3) == ["Wall 0, easy", "1.6 of 5.0 m, 0 moves, par 2"]
+
+  // A move that's only previewed doesn't count.
+  game.pick(each(Limb.left_hand, :right_hand))
+  expect lines(rendered(game), 2, 3) == ["1.6 of 5.0 m, 0 moves, par 2"]
+  expect lines(rendered(committed(game)), 2, 3) == ["2.1 of 5.0 m, 1 move, par 2"]
+}

@@ -115,3 +115,35 @@ test "just the holds in use are filled in, and just those in reach are underline
     }
   }
 }
+
+test "the head is a ring above the shoulders" {
+  game = Game.new(fixtures.short_route())
+  center = Pose.of(game.climber.stance).torso(up: 68)
+  dots = Picture.new(drawn(game, (113, 50)), 2.1).dots(:numbered(231))
+  expect not dots.any(dot => screens.distance(dot, center) < 5.0)
+  for degrees in 0..360 by 30 {
+    angle = F64(degrees).to_radians()
+    edge = Spot { x: center.x + 9.0 * angle.cos(), y: center.y + 9.0 * angle.sin() }
+    expect dots.any(dot => screens.distance(dot, edge) < 3.0)
+  }
+}
+
+test "only a fallen climber hangs on a rope, which goes straight up out of the picture" {
+  var game = Game.new(setter.set_route(5, :hard))
+  while game.mishap is none {
+    expect Picture.new(drawn(game)).dots(:numbered(178)).is_empty()
+    game.pick(:right_hand)
+    game.commit()
+  }
+
+  shown = Picture.new(drawn(game))
+  (rope, harness) = (shown.dots(:numbered(178)), Pose.of(game.climber.stance).torso())
+  line = Line { from: harness, to: Spot { ..harness, y: F64(game.route.wall.height) } }
+  expect not rope.is_empty() and rope.all(dot => shown.is_on(dot, [line]))
+
+  // It has no gaps, though the figure and the holds are drawn in front of it.
+  for cm in 0..game.route.wall.height by 20 {
+    cell = shown.at(Spot { ..harness, y: harness.y + F64(cm) }) else break
+    expect cell.glyph != ' '
+  }
+}

@@ -76,7 +76,7 @@ fn Line.at(self, part: F64) -> Spot {
   Spot { x: @from.x + part * (@to.x - @from.x), y: @from.y + part * (@to.y - @from.y) }
 }
 
-fn distance(a: Spot, b: Spot) -> F64 { ((a.x - b.x).powi(2) + (a.y - b.y).powi(2)).sqrt() }
+pub fn distance(a: Spot, b: Spot) -> F64 { ((a.x - b.x).powi(2) + (a.y - b.y).powi(2)).sqrt() }
 
 fn Line.distance(self, spot: Spot) -> F64 {
   (dx, dy) = (@to.x - @from.x, @to.y - @from.y)
