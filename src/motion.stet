@@ -28,6 +28,9 @@ pub fn Motion.figure(self, game: Game) -> Pose {
   // Unless the climber has fallen, the figure comes to rest in the climber's stance.
   claim if game.mishap is none and not @is_playing(game) { result.shows(game.climber.stance) }
 
+  // On the way there, the limbs that stay put never leave their holds.
+  claim if game.mishap is none { result.keeps_shared_holds(@from, game.climber.stance) }
+
   to = destination(game)
   figure = pose.between(@from, to, min(@ticks, pose.steps))
   if game.mishap is none { return figure }

@@ -30,6 +30,13 @@ pub spec fn Pose.shows(self, stance: Stance) -> Bool {
   is_at(@hips, stance.hips) and every limb: Limb { is_at(@tips.of(limb), stance.holds.of(limb).at) }
 }
 
+// Whether each limb that has the same hold in both stances is exactly on it.
+pub spec fn Pose.keeps_shared_holds(self, from: Stance, to: Stance) -> Bool {
+  every limb: Limb {
+    if from.holds.of(limb) == to.holds.of(limb) { is_at(@tips.of(limb), from.holds.of(limb).at) }
+  }
+}
+
 spec fn is_at(point: Point, cm: Point) -> Bool {
   point.x == cm.x * steps and point.y == cm.y * steps
 }
@@ -39,12 +46,7 @@ pub fn Pose.of(stance: Stance) -> Pose { between(stance, stance, 0) }
 // The hips and any limb that moves go in straight lines.
 pub fn between(from: Stance, to: Stance, step: Step) -> Pose {
   // A limb that stays put is exactly on its hold while the body shifts.
-  claim every limb: Limb {
-    if from.holds.of(limb) == to.holds.of(limb) {
-      result.tips.of(limb).x == from.holds.of(limb).at.x * steps
-        and result.tips.of(limb).y == from.holds.of(limb).at.y * steps
-    }
-  }
+  claim result.keeps_shared_holds(from, to)
 
   // The move starts in one stance and ends in the other.
   claim if step == 0 { result.shows(from) }
