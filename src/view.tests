@@ -312,6 +312,59 @@ test "after a fall, the hint's count of rewinds leads back to a way up" {
   expect player.press("uh\rh\r").contains("TOPPED OUT")
 }
 
+// Presses Enter after each group of keys.
+fn Player.make_moves(edit self, groups: Str) -> ignorable Text {
+  @press(groups.replace(" ", "\r") + "\r")
+}
+
+fn Player.follow_hints_to_the_top(edit self) {
+  for _ in 0..100 {
+    if @app.game.is_won() { break }
+    screen = @press("h")
+    expect screen.contains("Hint: this leads to the top.") and screen.contains("SAFE")
+    @press("\r")
+  }
+
+  expect @press("").contains("TOPPED OUT")
+}
+
+test "a hint climbs on where rewinding would be shorter" {
+  set_time_limit(120s)
+  var player = Player.new(1, :hard)
+  (moves, grips) = each(("f", [98, 97]), ("f r r", [100, 100]))
+  expect shown_grips(player.make_moves(moves)) == grips
+  player.follow_hints_to_the_top()
+}
+
+test "a hint climbs on after ten moves off the setter's line" {
+  set_time_limit(120s)
+  var player = Player.new(2, :severe)
+  expect shown_grips(player.make_moves("n vvv j f vv r v nnn vv jj")) == [61, 60]
+  player.follow_hints_to_the_top()
+}
+
+test "a hint counts back to the last place with a way up, and a fall is one more" {
+  set_time_limit(120s)
+  var player = Player.new(4, :extreme)
+  expect shown_grips(player.make_moves("v nn f jj j n v n")) == [34, 59]
+  expect player.press("h").contains("Hint: this leads to the top.")
+  player.press("\x1b")
+  expect shown_grips(player.make_moves("j")) == [22, 55]
+  expect player.press("h").contains("Hint: rewind 1 move.")
+  expect player.press("f\rh").contains("Hint: rewind 2 moves.")
+  expect player.make_moves("nn").contains("YOU FELL")
+  expect player.press("h").contains("Hint: rewind 3 moves.")
+}
+
+test "a hint asks for one rewind where one is enough" {
+  set_time_limit(120s)
+  var player = Player.new(3, :extreme)
+  expect shown_grips(player.make_moves("n f r vv nn jjj f vvv v n")) == [6, 32]
+  expect player.press("h").contains("Hint: rewind 1 move.")
+  player.press("u")
+  player.follow_hints_to_the_top()
+}
+
 test "q quits from a terminal that's too small" {
   var player = Player.new(1, :easy)
   player.session.resize((40, 10))
