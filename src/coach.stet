@@ -24,8 +24,30 @@ fn Coach.learn(edit self, start: Climber, line: [Move]) {
   }
 }
 
+spec fn is_on_a_way_up(game: Game, move: Move) -> Bool {
+  game.mishap is none
+    and game.route.wall.has_hold_for(move)
+    and game.climber.after(move) is some(next)
+    and game.route.wall.has_way_up(next)
+}
+
+// Whether there's a way up after this many rewinds, and none after fewer or without any. After a
+// fall, the first rewind only takes back the fall.
+spec fn is_fewest_rewinds(game: Game, count: Int) -> Bool {
+  places = game.past + [game.climber]
+  target = game.past.size - count + if game.mishap is none { 0 } else { 1 }
+  count > 0
+    and 0 <= target
+    and game.route.wall.has_way_up(places[target])
+    and every later in target + 1..places.size { not game.route.wall.has_way_up(places[later]) }
+}
+
 // Returns none if the route is finished.
 pub fn Coach.hint(edit self, game: Game) -> Hint? {
+  claim (result is none) == game.is_won()
+  claim if result is some(:make(move)) { is_on_a_way_up(game, move) }
+  claim if result is some(:rewind(count)) { is_fewest_rewinds(game, count) }
+
   if game.is_won() { return none }
   falls = if game.mishap is none { 0 } else { 1 }
   for back, climber in (game.past + [game.climber]).reversed() {

@@ -83,6 +83,11 @@ pub spec fn Wall.leads_up(self, climber: Climber, line: [Move]) -> Bool {
   @has_hold_for(move) and climber.after(move) is some(next) and @leads_up(next, line[1..])
 }
 
+// Whether any moves at all take this climber to the top.
+pub spec fn Wall.has_way_up(self, climber: Climber) -> Bool {
+  any line: List<Move> { @leads_up(climber, line) }
+}
+
 pub spec fn Wall.has_hold_for(self, move: Move) -> Bool {
   if move is :reach(_, hold) { @holds.has(hold) } else { true }
 }
