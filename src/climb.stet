@@ -180,6 +180,18 @@ spec fn moved_limb(move: Move) -> Limb? {
   if move is :reach(limb, _) { limb } else { none }
 }
 
+pub spec fn Climber.is_as_fresh_as(self, other: Climber) -> Bool {
+  @stance == other.stance and @grip.left >= other.grip.left and @grip.right >= other.grip.right
+}
+
+// A move that holds for a tired climber holds for a fresher one, who is then still as fresh.
+pub proof fn more_grip_never_hurts(fresh: Climber, tired: Climber, move: Move) {
+  require fresh.is_as_fresh_as(tired)
+  claim if tired.after(move) is some(next) {
+    fresh.after(move) is some(fresher) and fresher.is_as_fresh_as(next)
+  }
+}
+
 // No move is free: a hand always tires, unless it rests on a big hold with less than 35 cm of lean.
 pub proof fn only_a_rest_spares_a_hand(climber: Climber, move: Move) {
   claim if climber.outcome(move) returns some(outcome) {

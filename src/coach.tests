@@ -40,3 +40,48 @@ test "after a fall, it says how far to rewind" {
   // Finishing takes 16 grip from one hand, which has 2, 9, 16 and 23 at each move further back.
   expect coach.hint(game) == :rewind(4)
 }
+
+fn Game.make(edit self, move: Move) {
+  @choose(move)
+  @commit()
+}
+
+// Returns the moves that were hinted, after any rewinds that were asked for first.
+fn Coach.lead_to_the_top(edit self, take game: Game) -> List<Move> {
+  if @hint(game) is some(:rewind(moves)) {
+    for _ in 0..moves { game.rewind() }
+  }
+
+  var line = List<Move>(), seen = Set<Climber>()
+  while @hint(game) is some(hint) {
+    :make(move) = hint else panic("it asked for a rewind on the way up")
+    expect not seen.has(game.climber)
+    seen.add(game.climber)
+    line.push(move)
+    game.make(move)
+  }
+
+  expect game.is_won()
+  line
+}
+
+test "whatever was hinted before, hints reach the top, and from the start keep the setter's line" (
+  seed: Int,
+) {
+  set_time_limit(120s)
+  route = setter.set_route(1, :hard)
+  var game = Game.new(route), coach = Coach.new(route), rng = random.new(seed)
+  for _ in 0..8 {
+    (move, _) = rng.choice(route.wall.safe_moves(game.climber)) else break
+    game.make(move)
+    _ = coach.lead_to_the_top(game)
+    expect coach.lead_to_the_top(Game.new(route)) == route.line
+  }
+}
+
+test "a new line that passes through the start doesn't replace the setter's" {
+  route = fixtures.short_route()
+  var coach = Coach.new(route)
+  coach.learn(Climber.new(route.wall.start), route.line.reversed())
+  expect coach.lead_to_the_top(Game.new(route)) == route.line
+}

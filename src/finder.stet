@@ -60,6 +60,6 @@ fn best_steps_first(wall: Wall, beam: [Attempt], reserve: Int) -> List<Step> {
 // Grip counts for enough that a good rest keeps its place in the beam beside a move upward.
 fn promise(climber: Climber) -> Int { height(climber) + 2 * total_grip(climber) }
 
-fn height(climber: Climber) -> Int { Limb.all.sum(limb => climber.stance.holds.of(limb).at.y) }
+pub fn height(climber: Climber) -> Int { Limb.all.sum(limb => climber.stance.holds.of(limb).at.y) }
 
-fn total_grip(climber: Climber) -> Int { climber.grip.left + climber.grip.right }
+pub fn total_grip(climber: Climber) -> Int { climber.grip.left + climber.grip.right }

@@ -47,28 +47,23 @@ pub fn Wall.targets(self, climber: Climber, limb: Limb) -> List<Hold> {
 // Each move that doesn't end in a fall, with the climber that it leaves.
 pub fn Wall.safe_moves(self, climber: Climber) -> List<(Move, Climber)> {
   claim every (move, next) in result { @has_hold_for(move) and climber.after(move) == next }
-  claim if result.is_empty() {
-    every move: Move {
-      if @has_hold_for(move) { climber.after(move) is none }
-    }
+  claim every move: Move {
+    if @has_hold_for(move) { is_listed(result, climber, move) }
   }
 
   var found = List<(Move, Climber)>()
   if climber.after(:rest) is some(rested) { found.push((:rest, rested)) }
   for limbs_done, limb in Limb.all {
     invariant every (move, next) in found { @has_hold_for(move) and climber.after(move) == next }
-    invariant if found.is_empty() {
-      every tried: Limb {
-        every hold in @holds {
-          Int(tried) >= limbs_done or climber.after(:reach(tried, hold)) is none
-        }
+    invariant is_listed(found, climber, :rest)
+    invariant every tried: Limb {
+      every hold in @holds {
+        Int(tried) >= limbs_done or is_listed(found, climber, :reach(tried, hold))
       }
     }
 
     for at, hold in @holds {
-      invariant if found.is_empty() {
-        every tried in @holds[..at] { climber.after(:reach(limb, tried)) is none }
-      }
+      invariant every tried in @holds[..at] { is_listed(found, climber, :reach(limb, tried)) }
 
       move: Move = :reach(limb, hold)
       if climber.after(move) is some(next) { found.push((move, next)) }
@@ -76,6 +71,10 @@ pub fn Wall.safe_moves(self, climber: Climber) -> List<(Move, Climber)> {
   }
 
   found
+}
+
+spec fn is_listed(moves: [(Move, Climber)], climber: Climber, move: Move) -> Bool {
+  if climber.after(move) is some(next) { moves.has((move, next)) } else { true }
 }
 
 pub spec fn Wall.leads_up(self, climber: Climber, line: [Move]) -> Bool {
@@ -92,13 +91,19 @@ pub spec fn Wall.has_hold_for(self, move: Move) -> Bool {
   if move is :reach(_, hold) { @holds.has(hold) } else { true }
 }
 
-// Plays a line of moves from the start, and says whether it gets to the top without a fall.
 pub fn Wall.is_climbed_by(self, line: [Move]) -> Bool {
   claim result == @leads_up(Climber.new(@start), line)
 
-  var climber = Climber.new(@start)
+  @is_way_up(Climber.new(@start), line)
+}
+
+// Plays a line of moves, and says whether it gets to the top without a fall.
+pub fn Wall.is_way_up(self, from: Climber, line: [Move]) -> Bool {
+  claim result == @leads_up(from, line)
+
+  var climber = from
   for at, move in line {
-    invariant @leads_up(climber, line[at..]) == @leads_up(Climber.new(@start), line)
+    invariant @leads_up(climber, line[at..]) == @leads_up(from, line)
 
     if move is :reach(_, hold) and not @holds.has(hold) { return false }
     climber = climber.after(move) else return false

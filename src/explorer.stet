@@ -1,0 +1,130 @@
+// Looks for a way up a wall, by a search that misses none. It can take longer than the finder, and
+// its lines wander more.
+import ./body { Stance }
+import ./climb { Climber, Hands, Move }
+import ./finder
+import ./wall { Wall }
+
+// The climbers whose moves have all been tried, by their stance.
+pub type Tried { grips: Map<Stance, List<Hands>> }
+
+pub fn Tried.new() -> Tried { Tried { grips: Map() } }
+
+// More grip never hurts, so trying a climber also covers any who's more tired in the same stance.
+pub fn Tried.covers(self, climber: Climber) -> Bool {
+  grips = @grips.get(climber.stance) else return false
+  grips.any(grip => grip.left >= climber.grip.left and grip.right >= climber.grip.right)
+}
+
+fn Tried.add(edit self, climber: Climber) {
+  claim every other: Climber {
+    @covers(other) == ((old self).covers(other) or climber.is_as_fresh_as(other))
+  }
+
+  @grips.get_or_insert(climber.stance, []).push(climber.grip)
+}
+
+// Whether no climber who's covered is at the top, or has a move to one who isn't covered.
+pub spec fn Tried.is_exhausted(self, wall: Wall) -> Bool { misses_nothing(wall, self, []) }
+
+// A climber to try. `last` has the place in the trail of the one before, and the move from there.
+type Lead { climber: Climber, promise: Int, last: (Size, Move)? }
+
+// Grip counts for more than it does to the finder, so that a stance is seldom tried again with
+// fresher hands. With a weight of 2 or 20, the slowest searches take several times as long.
+fn Lead.new(climber: Climber, last: (Size, Move)?) -> Lead {
+  Lead { climber, promise: finder.height(climber) + 6 * finder.total_grip(climber), last }
+}
+
+fn is_better(one: Lead, other: Lead) -> Bool { one.promise > other.promise }
+
+// Returns moves that take the climber to the top. If there are none, `tried` can be passed to
+// another search, which then doesn't repeat this one's work.
+pub fn find_line(wall: Wall, start: Climber, edit tried: Tried) -> List<Move>? {
+  proved require tried.is_exhausted(wall)
+  claim if result is none { not wall.has_way_up(start) and tried.is_exhausted(wall) }
+
+  var leads = Heap<Lead>(), trail = List<Lead>()
+  leads.push(Lead(start, none), is_better)
+  while leads.pop(is_better) is some(lead) {
+    invariant is_met(tried, leads.items(), start) and misses_nothing(wall, tried, leads.items())
+
+    if lead.climber.has_topped_out() { return line_to(lead, trail) }
+    if tried.covers(lead.climber) { continue }
+    try_moves(wall, lead.climber, trail.size, edit tried, edit leads)
+    trail.push(lead)
+  }
+
+  prove every line: List<Move> { not wall.leads_up(start, line) } by {
+    no_line_leads_up(wall, tried, start, line)
+  }
+
+  none
+}
+
+// Adds a lead for each move of the climber at this place in the trail, unless it's covered.
+fn try_moves(wall: Wall, climber: Climber, place: Size, edit tried: Tried, edit leads: Heap<Lead>) {
+  claim every other: Climber {
+    tried.covers(other) == ((old tried).covers(other) or climber.is_as_fresh_as(other))
+  }
+
+  claim every lead in (old leads).items() { leads.items().has(lead) }
+  claim every other: Climber {
+    if climber.is_as_fresh_as(other) { are_moves_met(wall, tried, leads.items(), other) }
+  } by {
+    prove every move: Move { is_move_met(wall, tried, leads.items(), other, move) } by {
+      climb.more_grip_never_hurts(climber, other, move)
+    }
+  }
+
+  tried.add(climber)
+  moves = wall.safe_moves(climber)
+  for at, (move, next) in moves {
+    invariant every lead in (old leads).items() { leads.items().has(lead) }
+    invariant every (_, done) in moves[..at] { is_met(tried, leads.items(), done) }
+
+    if not tried.covers(next) { leads.push(Lead(next, (place, move)), is_better) }
+  }
+}
+
+fn line_to(end: Lead, trail: [Lead]) -> List<Move> {
+  var line = List<Move>(), last = end.last
+  while last is some((from, move)) {
+    line.push(move)
+    last = trail[from].last
+  }
+
+  line.reversed()
+}
+
+// A climber is met if one who's as fresh has been tried, or is waiting to be.
+spec fn is_met(tried: Tried, leads: [Lead], climber: Climber) -> Bool {
+  tried.covers(climber) or any lead in leads { lead.climber.is_as_fresh_as(climber) }
+}
+
+spec fn is_move_met(wall: Wall, tried: Tried, leads: [Lead], climber: Climber, move: Move) -> Bool {
+  next = climber.after(move) else return true
+  not wall.has_hold_for(move) or is_met(tried, leads, next)
+}
+
+spec fn are_moves_met(wall: Wall, tried: Tried, leads: [Lead], climber: Climber) -> Bool {
+  every move: Move { is_move_met(wall, tried, leads, climber, move) }
+}
+
+spec fn misses_nothing(wall: Wall, tried: Tried, leads: [Lead]) -> Bool {
+  every climber: Climber {
+    if tried.covers(climber) {
+      not climber.has_topped_out() and are_moves_met(wall, tried, leads, climber)
+    }
+  }
+}
+
+// Once the leads have run out, a line stays among covered climbers, and none of them is at the top.
+proof fn no_line_leads_up(wall: Wall, tried: Tried, climber: Climber, line: [Move]) {
+  require tried.is_exhausted(wall) and tried.covers(climber)
+  claim not wall.leads_up(climber, line)
+
+  if line.first() is some(move) and wall.has_hold_for(move) and climber.after(move) is some(next) {
+    no_line_leads_up(wall, tried, next, line[1..])
+  }
+}
