@@ -61,6 +61,12 @@ test "the keys pick a limb, aim it both ways, and cancel" {
   expect player.press("\r").contains("0 moves")
 }
 
+test "a line feed commits the move, once" {
+  var player = Player.new(1, :easy)
+  screen = player.press("f\n")
+  expect screen.contains("2.1 of 5.0 m, 1 move, par 22") and shown_grips(screen) == [96, 97]
+}
+
 test "a route can be climbed with the keys" {
   var player = Player.new(4, :moderate)
   for move in copy player.app.game.route.line {
