@@ -67,6 +67,17 @@ test "a line feed commits the move, once" {
   expect screen.contains("2.1 of 5.0 m, 1 move, par 22") and shown_grips(screen) == [96, 97]
 }
 
+test "after any two keys, a line feed does just what Enter does" {
+  keys = ["f", "n", "r", "h", "u", "?", "w", "\r", "\x1b", page_up]
+  var main_key = Player.on(fixtures.short_route()), keypad = Player.on(fixtures.short_route())
+  for key in [keys[each(0..keys.size)], keys[each(0..keys.size)]] {
+    main_key.press(key)
+    keypad.press(key)
+  }
+
+  expect keypad.press("\n") == main_key.press("\r")
+}
+
 test "a route can be climbed with the keys" {
   var player = Player.new(4, :moderate)
   for move in copy player.app.game.route.line {
