@@ -79,7 +79,7 @@ fn help_dialog(edit app: App) {
   ui.dialog("help", "How to climb (Esc closes this)", width: :fixed(76), gap: 1, () => {
     help.page()
     if ui.is_pressed(:escape)
-        or ui.is_pressed(:enter)
+        or is_enter_pressed()
         or ui.is_pressed(:char('?'))
         or ui.is_pressed(:char('q')) {
       app.dialog = none
@@ -116,12 +116,17 @@ fn handle_keys(edit app: App) {
   if ui.is_pressed(:left) or ui.is_pressed(:up) { app.game.cycle(-1) }
   if ui.is_pressed(:char('r')) { app.game.choose(:rest) }
   if ui.is_pressed(:escape) { app.game.cancel() }
-  if ui.is_pressed(:enter) or ui.is_pressed(:char(' ')) { app.commit() }
+  if is_enter_pressed() or ui.is_pressed(:char(' ')) { app.commit() }
   if ui.is_pressed(:char('u')) or ui.is_pressed(:backspace) { app.rewind() }
   if ui.is_pressed(:char('h')) { app.ask_for_hint() }
   if ui.is_pressed(:char('?')) { app.dialog = :help }
   if ui.is_pressed(:char('w')) { app.dialog = :new_wall }
   if ui.is_pressed(:char('q')) { ui.quit() }
+}
+
+// Under tmux the keypad's Enter arrives as a line feed, which is read as Ctrl-J.
+fn is_enter_pressed() -> Bool {
+  ui.is_pressed(:enter) or ui.is_pressed(:char('j'), mods: :ctrl)
 }
 
 fn App.commit(edit self) {
