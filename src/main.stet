@@ -44,7 +44,11 @@ fn main() -> u8 {
   }
 
   match ending {
-    :quit => 0
+    :quit => {
+      route = app.route()
+      Console.print("To climb this wall again: --grade {route.grade.name} --seed {route.seed}")
+      0
+    }
     :interrupted => 130  // as a shell reports Ctrl-C
   }
 }

@@ -42,6 +42,8 @@ pub fn App.new(take route: Route) -> App {
   App { motion: Motion.leaving(game), coach: Coach.new(game.route), game }
 }
 
+pub fn App.route(self) -> read Route { @game.route }
+
 pub fn show(edit app: App) {
   ui.with_size((columns, rows) => {
     if columns >= min_columns and rows >= min_rows { return play(edit app) }
