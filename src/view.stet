@@ -46,13 +46,13 @@ pub fn App.route(self) -> read Route { @game.route }
 
 pub fn show(edit app: App) {
   ui.with_size((columns, rows) => {
-    if columns >= min_columns and rows >= min_rows { return play(edit app) }
+    if columns >= min_columns and rows >= min_rows { return play(edit app, rows) }
     ui.text("Make the terminal at least {min_columns} by {min_rows} to climb, or press q to quit.")
     if ui.is_pressed(:char('q')) { ui.quit() }
   })
 }
 
-fn play(edit app: App) {
+fn play(edit app: App, screen_rows: Int) {
   if app.motion.is_playing(app.game) and ui.every("motion", motion.tick) { app.motion.advance() }
   ui.row(height: :fill, gap: 1, () => {
     ui.with_size((columns, rows) => show_wall(edit app, columns, rows))
@@ -63,7 +63,7 @@ fn play(edit app: App) {
 
   handle_keys(edit app)
   match app.dialog else return {
-    :help => help_dialog(edit app)
+    :help => help_dialog(edit app, screen_rows)
     :new_wall => new_wall_dialog(edit app)
   }
 }
@@ -77,8 +77,9 @@ fn show_wall(edit app: App, columns: Int, rows: Int) {
   ui.canvas((edit frame) => scene.draw(edit frame, app.game, figure, app.looking_at))
 }
 
-fn help_dialog(edit app: App) {
-  ui.dialog("help", "How to climb (Esc closes this)", width: :fixed(76), gap: 1, () => {
+fn help_dialog(edit app: App, screen_rows: Int) {
+  gap = if screen_rows >= help.rows_with_gaps { 1 } else { 0 }
+  ui.dialog("help", "How to climb (Esc closes this)", width: :fixed(76), gap: gap, () => {
     help.page()
     if ui.is_pressed(:escape)
         or is_enter_pressed()

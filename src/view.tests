@@ -143,6 +143,38 @@ test "help explains every kind of hold, and no key moves the climber behind it" 
   expect player.press("f \x1b") == before
 }
 
+const help_words: List<Text> = [
+  "Get both hands to the ★. Every move costs grip, and a hand with none lets go. Small holds, "
+    + "poor footing and leaning out past your feet all cost more, and one hand pays double while "
+    + "the other reaches.",
+  "SAFE holds and isn't a dead end; doesn't promise a way to the top",
+  "DEAD END holds, but every move after it is a fall",
+  "FALL a hand or foot would slip, or a hand would give out",
+  "par the route setter's number of moves, which can be beaten",
+  "f j pick the left or right hand, and again for its next hold",
+  "v n pick the left or right foot, and again for its next hold",
+  "arrows go through the holds in reach",
+  "r pick a rest",
+  "Enter commit the move (or Space); Esc cancels it",
+  "u rewind a move or a fall (or Backspace)",
+  "PgUp PgDn look up or down the wall",
+  "h w q hint, new wall, quit",
+]
+
+test "all of the help can be read at once, on any terminal that's big enough to play on" {
+  var player = Player.on(fixtures.short_route())
+  player.session.resize((each(80, 81, 200), each(21..=26)))
+  page = player.press("?")
+  inside = page.lines().filter_map(line => line.split_text("│").get(1)).join(" ")
+  words = inside.words().list().join(" ")
+  for entry in help_words { expect words.contains(entry) }
+  for kind in holds.Kind.all {
+    expect words.contains("{kind.glyph} {kind.name} {holds.advice(kind)}")
+  }
+
+  expect page.contains("Esc closes this") and not page.contains("…")
+}
+
 test "a new wall is only set once a grade is chosen" {
   var player = Player.new(1, :easy)
   before = player.press("j\r")
