@@ -1,5 +1,5 @@
-// What a move does to the climber. The preview, the game and the route finder all ask `outcome`, so
-// there's just one set of rules.
+// What a move does to the climber. The preview, the game and the route finder all get their answers
+// from `outcome_in`, so there's just one set of rules.
 import ./body { Limb, Limbs, Stance }
 import ./holds { Hold }
 
@@ -95,7 +95,10 @@ pub fn Climber.outcome(self, move: Move) -> Outcome? {
     :rest => true
   }
 
-  stance = try @stance_after(move)
+  @outcome_in(try stance_after(@stance, move), move)
+}
+
+fn Climber.outcome_in(self, stance: Stance, move: Move) -> Outcome {
   (left, right) = (hand_cost(stance, move, :left_hand), hand_cost(stance, move, :right_hand))
   cost = Hands {
     left: max(left, @grip.left - full_grip),
@@ -124,10 +127,20 @@ pub fn Climber.after(self, move: Move) -> Climber? {
   climber
 }
 
-fn Climber.stance_after(self, move: Move) -> Stance? {
-  :reach(limb, hold) = move else return @stance
-  if hold == @stance.holds.of(limb) { return none }
-  body.settle(@stance.holds.replacing(limb, hold))
+// The same as `after`, for a caller who knows where the move ends, which is the slow part.
+pub fn Climber.after_ending_in(self, stance: Stance, move: Move) -> Climber? {
+  proved require stance_after(@stance, move) == stance
+  claim result == @after(move)
+
+  :held(climber) = @outcome_in(stance, move).ending else return none
+  climber
+}
+
+// Where a move ends, whatever the climber's grip. Returns none if it isn't possible.
+pub fn stance_after(from: Stance, move: Move) -> Stance? {
+  :reach(limb, hold) = move else return from
+  if hold == from.holds.of(limb) { return none }
+  body.settle(from.holds.replacing(limb, hold))
 }
 
 fn slipping_limb(stance: Stance) -> Limb? {

@@ -44,14 +44,19 @@ pub fn find_line(wall: Wall, start: Climber, edit tried: Tried) -> List<Move>? {
   proved require tried.is_exhausted(wall)
   claim if result is none { not wall.has_way_up(start) and tried.is_exhausted(wall) }
 
+  // On a false trail, the same stances are tried many times over, each with another grip.
+  var moves_from = Map<Stance, List<(Move, Stance)>>()
   var leads = Heap<Lead>(), trail = List<Lead>()
   leads.push(Lead(start, none), is_better)
   while leads.pop(is_better) is some(lead) {
     invariant is_met(tried, leads.items(), start) and misses_nothing(wall, tried, leads.items())
+    invariant every from, moves in moves_from { wall.are_moves_from(from, moves) }
 
     if lead.climber.has_topped_out() { return line_to(lead, trail) }
     if tried.covers(lead.climber) { continue }
-    try_moves(wall, lead.climber, trail.size, edit tried, edit leads)
+    stance = lead.climber.stance
+    moves = moves_from.get_or_insert_by(stance, () => wall.moves_from(stance))
+    try_moves(wall, lead, moves, trail.size, edit tried, edit leads)
     trail.push(lead)
   }
 
@@ -62,28 +67,46 @@ pub fn find_line(wall: Wall, start: Climber, edit tried: Tried) -> List<Move>? {
   none
 }
 
-// Adds a lead for each move of the climber at this place in the trail, unless it's covered.
-fn try_moves(wall: Wall, climber: Climber, place: Size, edit tried: Tried, edit leads: Heap<Lead>) {
-  claim every other: Climber {
-    tried.covers(other) == ((old tried).covers(other) or climber.is_as_fresh_as(other))
-  }
-
-  claim every lead in (old leads).items() { leads.items().has(lead) }
-  claim every other: Climber {
-    if climber.is_as_fresh_as(other) { are_moves_met(wall, tried, leads.items(), other) }
-  } by {
-    prove every move: Move { is_move_met(wall, tried, leads.items(), other, move) } by {
-      climb.more_grip_never_hurts(climber, other, move)
+// Replaces the lead at this place in the trail with one for each of its moves that isn't covered.
+fn try_moves(
+  wall: Wall,
+  lead: Lead,
+  possible: [(Move, Stance)],
+  place: Size,
+  edit tried: Tried,
+  edit leads: Heap<Lead>,
+) {
+  proved require wall.are_moves_from(lead.climber.stance, possible)
+    and not lead.climber.has_topped_out()
+  proved require misses_nothing(wall, tried, leads.items() + [lead])
+  claim misses_nothing(wall, tried, leads.items())
+  claim every climber: Climber {
+    if is_met(old tried, (old leads).items() + [lead], climber) {
+      is_met(tried, leads.items(), climber)
     }
   }
 
-  tried.add(climber)
-  moves = wall.safe_moves(climber)
+  tried.add(lead.climber)
+  moves = wall.safe_moves_among(lead.climber, possible)
   for at, (move, next) in moves {
-    invariant every lead in (old leads).items() { leads.items().has(lead) }
+    invariant every waiting in (old leads).items() { leads.items().has(waiting) }
     invariant every (_, done) in moves[..at] { is_met(tried, leads.items(), done) }
 
     if not tried.covers(next) { leads.push(Lead(next, (place, move)), is_better) }
+  }
+
+  prove every climber: Climber {
+    if is_met(old tried, (old leads).items() + [lead], climber) {
+      is_met(tried, leads.items(), climber)
+    }
+  }
+
+  prove every other: Climber {
+    if lead.climber.is_as_fresh_as(other) { are_moves_met(wall, tried, leads.items(), other) }
+  } by {
+    prove every move: Move { is_move_met(wall, tried, leads.items(), other, move) } by {
+      climb.more_grip_never_hurts(lead.climber, other, move)
+    }
   }
 }
 

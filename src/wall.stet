@@ -44,37 +44,71 @@ pub fn Wall.targets(self, climber: Climber, limb: Limb) -> List<Hold> {
     .sorted_by(hold => (-hold.at.y, hold.at.x))
 }
 
-// Each move that doesn't end in a fall, with the climber that it leaves.
-pub fn Wall.safe_moves(self, climber: Climber) -> List<(Move, Climber)> {
-  claim every (move, next) in result { @has_hold_for(move) and climber.after(move) == next }
-  claim every move: Move {
-    if @has_hold_for(move) { is_listed(result, climber, move) }
-  }
+// Each move that's possible from this stance, even if it's a fall, with the stance that it ends in.
+pub fn Wall.moves_from(self, from: Stance) -> List<(Move, Stance)> {
+  claim @are_moves_from(from, result)
 
-  var found = List<(Move, Climber)>()
-  if climber.after(:rest) is some(rested) { found.push((:rest, rested)) }
+  var found: List<(Move, Stance)> = [(:rest, from)]
   for limbs_done, limb in Limb.all {
-    invariant every (move, next) in found { @has_hold_for(move) and climber.after(move) == next }
-    invariant is_listed(found, climber, :rest)
+    invariant every (move, to) in found {
+      @has_hold_for(move) and climb.stance_after(from, move) == to
+    }
+
+    invariant is_listed(found, from, :rest)
     invariant every tried: Limb {
       every hold in @holds {
-        Int(tried) >= limbs_done or is_listed(found, climber, :reach(tried, hold))
+        Int(tried) >= limbs_done or is_listed(found, from, :reach(tried, hold))
       }
     }
 
     for at, hold in @holds {
-      invariant every tried in @holds[..at] { is_listed(found, climber, :reach(limb, tried)) }
+      invariant every tried in @holds[..at] { is_listed(found, from, :reach(limb, tried)) }
 
       move: Move = :reach(limb, hold)
-      if climber.after(move) is some(next) { found.push((move, next)) }
+      if climb.stance_after(from, move) is some(to) { found.push((move, to)) }
     }
   }
 
   found
 }
 
-spec fn is_listed(moves: [(Move, Climber)], climber: Climber, move: Move) -> Bool {
-  if climber.after(move) is some(next) { moves.has((move, next)) } else { true }
+pub spec fn Wall.are_moves_from(self, from: Stance, moves: [(Move, Stance)]) -> Bool {
+  (every (move, to) in moves { @has_hold_for(move) and climb.stance_after(from, move) == to })
+    and every move: Move { not @has_hold_for(move) or is_listed(moves, from, move) }
+}
+
+spec fn is_listed(moves: [(Move, Stance)], from: Stance, move: Move) -> Bool {
+  if climb.stance_after(from, move) is some(to) { moves.has((move, to)) } else { true }
+}
+
+// Each move that doesn't end in a fall, with the climber that it leaves.
+pub fn Wall.safe_moves(self, climber: Climber) -> List<(Move, Climber)> {
+  claim @are_safe_moves(climber, result)
+
+  @safe_moves_among(climber, @moves_from(climber.stance))
+}
+
+// The same, for a caller who has kept the moves from this climber's stance.
+pub fn Wall.safe_moves_among(
+  self,
+  climber: Climber,
+  moves: [(Move, Stance)],
+) -> List<(Move, Climber)> {
+  proved require @are_moves_from(climber.stance, moves)
+  claim @are_safe_moves(climber, result)
+
+  moves.filter_map(((move, to)) => (move, try climber.after_ending_in(to, move)))
+}
+
+pub spec fn Wall.are_safe_moves(self, climber: Climber, moves: [(Move, Climber)]) -> Bool {
+  (every (move, next) in moves { @has_hold_for(move) and climber.after(move) == next })
+    and every move: Move {
+      if @has_hold_for(move) and climber.after(move) is some(next) {
+        moves.has((move, next))
+      } else {
+        true
+      }
+    }
 }
 
 pub spec fn Wall.leads_up(self, climber: Climber, line: [Move]) -> Bool {
