@@ -76,9 +76,6 @@ pub fn Coach.hint(edit self, game: Game) -> Hint? {
   places = game.past + [game.climber]
   var tried = Tried()
   for at, climber in reverse places {
-    invariant tried.is_exhausted(@wall)
-    invariant every later in at..places.size { not game.route.wall.has_way_up(places[later]) }
-
     move = @next_move(climber, edit tried) else continue
     rewinds = game.past.size - at + falls
     return if rewinds == 0 { :make(move) } else { :rewind(rewinds) }

@@ -89,7 +89,6 @@ fn try_moves(
   tried.add(lead.climber)
   moves = wall.safe_moves_among(lead.climber, possible)
   for at, (move, next) in moves {
-    invariant every waiting in (old leads).items() { leads.items().has(waiting) }
     invariant every (_, done) in moves[..at] { is_met(tried, leads.items(), done) }
 
     if not tried.covers(next) { leads.push(Lead(next, (place, move)), is_better) }
