@@ -1,17 +1,26 @@
 # Notes
 
+## Open questions
+- Should climbing that's "Not logged" count against a later ONSIGHT? It can't, since what's saved is left untouched. So an attempt, fall or hint in such a run leaves no mark, and the next run goes on from the last save.
+- Should a saved attempt that breaks the rules be noticed before its wall is opened? Its moves are only played through then, since setting 5,000 walls at the start would take many minutes. Until then other walls are logged, and its own file is untouched. Any other damage, such as a changed byte, is noticed at the start.
+
 ## Rules that must always hold
 1. Every wall that I'm given can be climbed, by the same rules that I play by.
 2. A move that's shown as safe never ends in a fall, and it costs exactly what was shown.
 3. No arm or leg is ever longer than it should be, even one that stays put while my body shifts.
 4. Leaning further out never spares my fingers, and resting in balance on a big hold never tires them.
 5. The route is finished when both of my hands are on the top hold, and only then.
-6. A fall tells me what gave out, and rewinding puts me back exactly as I was.
+6. A fall tells me what gave out, and rewinding puts my climber back exactly as it was. It never gives me back my style.
 7. I slip when I lean past what a hold takes, and only then.
 8. I only ever hold what's on the wall, and choosing a move changes nothing until I commit it.
 9. A hint asks me to rewind only when there's no way up from here, and never further than I need.
 10. A move that's hinted as leading to the top does lead there, by the rules that I play by. From anywhere, following the hints reaches the top, and never goes round in circles.
 11. The line that quitting leaves gives me the very same wall.
+12. An ascent is never logged in a better style, or with fewer moves, than I earned. Only my first attempt at a wall can be an ONSIGHT.
+13. A wall's best ascent never gets worse, and is never lost.
+14. A climb that I come back to is exactly as I left it.
+15. Unless the panel says "Not logged", Ctrl-C or a kill loses nothing that the screen has shown. Once it does, I can still climb, and what's saved is left untouched.
+16. The program writes nowhere but in its `one-hold` folder.
 
 ## Other rules that a player would notice
 - The body places itself, as near the middle of its four holds as the limbs allow. The player only moves hands and feet.
@@ -21,11 +30,18 @@
 - A rest counts as a move. It gives a hand on a big hold 35 grip, less one for each cm of lean. A hand on a small hold, or one that's leaning 35 cm or more, keeps tiring.
 - A grip bar takes its color from the grip that the move would leave: yellow at 50 or less, and red at 20 or less.
 - SAFE looks one move ahead and no further, since pacing the fingers is the puzzle. A safe move can leave only dead ends and falls.
-- A move that's shown as a fall can still be committed. Rewinding is free, as far back as the start, and works after a win too.
+- A move that's shown as a fall can still be committed. Rewinding goes as far back as the start, and works after a win too.
 - Page Up and Page Down move the picture 2 m from what it shows, as far as the top or the ground. Any other key looks back at the climber.
 - A grade is a range for how much grip the route finder can keep in hand all the way up. Par is the length of the finder's line, which can usually be beaten. Neither comes from the best line.
 - A hint previews a move whenever there's a way up, even if rewinding would be shorter, and that way needn't be the shortest. A fall counts as one rewind. From the start of a wall, the hints follow the line that par comes from.
 - A hint takes a few seconds at most, on any grade.
 - A line feed, which is how tmux sends the keypad's Enter, does all that Enter does.
 - The whole of the help can be read at 80 by 21.
-- Nothing is saved. A wall is known by its seed and grade, and `q` leaves both on the terminal, without asking first. Ctrl-C and signals leave no such line.
+- A wall is known by its seed and grade, and `q` leaves both on the terminal, without asking first. Ctrl-C and signals leave no such line.
+- An ascent's moves are those from the ground to the top, without any that were rewound.
+- At the top, `h` has no hint to give, so it changes nothing. A hint to rewind is a hint like any other.
+- Starting over isn't playing, so it doesn't move a wall's row.
+- A move that's only previewed isn't saved.
+- The logbook opens on its first row. Opening the wall that I'm on is like coming back to it, so from the top it puts me on the ground.
+- "Not logged" lasts until I quit. Meanwhile each wall opens at the ground, topping out names no style or best, and `l` gives the reason in place of the rows.
+- In the help, the logbook or a question, `q` only closes it.
