@@ -1,7 +1,7 @@
 // One attempt at a route: choosing a move, previewing it, making it and taking it back. This module
 // knows nothing about the screen.
 import ./body { Limb, Stance }
-import ./climb { Climber, Fall, Hands, Move }
+import ./climb { Climber, Fall, Hands, Move, Outcome }
 import ./holds { Hold }
 import ./setter { Route }
 
@@ -16,11 +16,13 @@ pub data Preview { stance: Stance, cost: Hands, verdict: Verdict }
 // The stance that the climber was trying for, and what went wrong.
 pub data Mishap { stance: Stance, cost: Hands, fall: Fall }
 
-// After a fall, `climber` is still as it was before that move.
+// `moves` are those that haven't been taken back. After a fall they end with the move that fell,
+// and `climber` is still as it was before it.
 pub type Game {
   pub readonly route: Route,
   pub readonly climber: Climber,
   pub readonly past: List<Climber> = [],
+  pub readonly moves: List<Move> = [],
   pub readonly choice: Choice = :nothing,
   pub readonly mishap: Mishap? = none,
 }
@@ -33,12 +35,29 @@ pub type Game {
   claim if @mishap is some(mishap) { @route.wall.bears(mishap.stance) }
   // Only a move that's possible is ever chosen.
   claim if @choice is :move(move) { @climber.outcome(move) is not none }
+  // The moves lead from the start, through each climber in the past, to this one and any fall.
+  claim @moves.size == @past.size + if @mishap is none { 0 } else { 1 }
+  claim (@past.first() else @climber) == Climber.new(@route.wall.start)
+  claim every move in @moves { @route.wall.has_hold_for(move) }
+  claim every at, earlier in @past {
+    not earlier.has_topped_out() and earlier.after(@moves[at]) == (@past.get(at + 1) else @climber)
+  }
+  claim if @mishap is some(mishap) { is_fall(@climber, @moves[@past.size], mishap) }
   // A game keeps to one route.
   claim every method { identical(@route, old @route) }
   // Picking, cycling, choosing and cancelling change the choice, and nothing else.
   claim every method except [commit, rewind] {
-    @climber == old @climber and @past == old @past and @mishap == old @mishap
+    @climber == old @climber
+      and @past == old @past
+      and @moves == old @moves
+      and @mishap == old @mishap
   }
+
+spec fn is_fall(climber: Climber, move: Move, mishap: Mishap) -> Bool {
+  not climber.has_topped_out()
+    and climber.outcome(move)
+      == Outcome { stance: mishap.stance, cost: mishap.cost, ending: :fell(mishap.fall) }
+}
 
 pub fn Game.new(take route: Route) -> Game {
   claim identical(result.route, route) and result.climber == Climber.new(route.wall.start)
@@ -46,6 +65,27 @@ pub fn Game.new(take route: Route) -> Game {
 
   climber = Climber.new(route.wall.start)
   Game { route, climber }
+}
+
+// The game after these moves. Returns none if a player couldn't have made them.
+pub fn Game.replay(route: Route, moves: [Move]) -> Game? {
+  claim if result is some(game) { identical(game.route, route) and game.moves == moves }
+
+  var game = Game.new(route)
+  for at, move in moves {
+    invariant identical(game.route, route) and game.moves == moves[..at]
+
+    if not game.allows(move) { return none }
+    game.choice = :move(move)
+    game.commit()
+  }
+
+  game
+}
+
+fn Game.allows(self, move: Move) -> Bool {
+  if move is :reach(_, hold) and not @route.wall.holds.has(hold) { return false }
+  not @is_over() and @climber.outcome(move) is not none
 }
 
 pub fn Game.is_won(self) -> Bool {
@@ -168,12 +208,15 @@ pub fn Game.commit(edit self) {
     }
   }
 
+  claim if old @choice is :move(move) { @moves == old @moves + [move] }
+
   // Nothing happens without a preview.
   claim if (old self).preview() is none { identical(self, old self) }
 
   :move(move) = @choice else return
   outcome = @climber.outcome(move) else return
   @choice = :nothing
+  @moves.push(move)
   match outcome.ending {
     :fell(fall) => @mishap = Mishap { stance: outcome.stance, cost: outcome.cost, fall }
     :held(next) => {
@@ -186,6 +229,7 @@ pub fn Game.commit(edit self) {
 // Takes back the last move, whether it held or fell.
 pub fn Game.rewind(edit self) {
   claim @choice is :nothing and @mishap is none
+  claim @moves == (old @moves)[..max((old @moves).size - 1, 0)]
   claim if old @mishap is none and not (old @past).is_empty() {
     @past + [@climber] == old @past
   } else {
@@ -193,6 +237,7 @@ pub fn Game.rewind(edit self) {
   }
 
   @choice = :nothing
+  _ = @moves.pop()
   if @mishap is not none {
     @mishap = none
   } else if @past.pop() is some(earlier) {
@@ -248,6 +293,7 @@ fn rewinding_undoes_any_play(start: Game, actions: [Action]) -> ProofOnly<Bool> 
 spec fn has_come_from(game: Game, start: Game) -> Bool {
   identical(game.route, start.route)
     and start.past.is_prefix_of(game.past)
+    and start.moves.is_prefix_of(game.moves)
     and start.climber == (game.past.get(start.past.size) else game.climber)
 }
 

@@ -54,7 +54,7 @@ test "hanging on a small hold comes to a dead end, and then a fall that can be r
   expect game.climber == Climber.new(game.route.wall.start) and not game.is_over()
 }
 
-test "random play from all along the route keeps to the preview" {
+test "random play from all along the route keeps to the preview, and can be replayed" {
   route = setter.set_route(2, each(Grade.all))
   var rng = random.new(1), along = Game.new(route), falls = 0
   for move in route.line {
@@ -78,8 +78,23 @@ test "random play from all along the route keeps to the preview" {
       expect (game.choice is :move(_)) == (game.preview() is not none)
     }
 
+    game.cancel()
+    expect Game.replay(route, game.moves) == game
     along.play(move)
   }
 
   expect falls > 0
+}
+
+test "moves that a player couldn't have made can't be replayed" {
+  route = fixtures.short_route()
+  to_a_fall = List.filled(15, Move.rest)
+  expect Game.replay(route, to_a_fall)?.mishap is not none
+  expect Game.replay(route, route.line)?.is_won() == true
+
+  expect Game.replay(route, to_a_fall + [:rest]) is none
+  expect Game.replay(route, route.line + [:rest]) is none
+  (off_the_wall, top) = (fixtures.hold(80, 190), fixtures.hold(100, 210, :top))
+  expect Game.replay(route, [:reach(:left_hand, off_the_wall)]) is none
+  expect Game.replay(route, [:reach(:left_foot, top)]) is none
 }
