@@ -1,5 +1,5 @@
-// One attempt at a route: choosing a move, previewing it, making it and taking it back. This module
-// knows nothing about the screen.
+// Playing a route: choosing a move, previewing it, making it and taking it back. This module knows
+// nothing about the screen.
 import ./body { Limb, Stance }
 import ./climb { Climber, Fall, Hands, Move, Outcome }
 import ./holds { Hold }

@@ -45,7 +45,7 @@ fn main() -> u8 {
 
   match ending {
     :quit => {
-      route = app.route()
+      route = app.game().route
       Console.print("To climb this wall again: --grade {route.grade.name} --seed {route.seed}")
       0
     }

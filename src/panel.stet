@@ -1,6 +1,7 @@
-// The panel beside the wall: grip, balance, and what the chosen move would do.
+// The panel beside the wall: the attempt, grip, balance, and what the chosen move would do.
 import extra/term_ui as ui
 import extra/tui { Color, Run, Style }
+import ./ascent
 import ./body { Limb, Stance }
 import ./climb { Fall, Hands }
 import ./game { Game, Mishap, Preview }
@@ -14,7 +15,10 @@ const cm_per_cell = 5
 const bold = Style { bold: true }
 const dim = Style { dim: true }
 
-pub fn show(game: Game, notice: Str) {
+// The attempt's number, and its style so far.
+pub data Standing { attempt: Int, style: ascent.Style }
+
+pub fn show(game: Game, standing: Standing, notice: Str) {
   preview = game.preview()
   (stance, cost) = if preview is some(shown) {
     (shown.stance, shown.cost)
@@ -25,15 +29,16 @@ pub fn show(game: Game, notice: Str) {
   }
 
   ui.column(width: :fixed(width), gap: 1, () => {
-    ui.column(() => heading(game))
     ui.column(() => {
+      heading(game)
+      attempt_row(standing)
       hand(:left_hand, stance.holds.left_hand, game.climber.grip.left, cost.left)
       hand(:right_hand, stance.holds.right_hand, game.climber.grip.right, cost.right)
     })
 
     ui.column(() => balance(stance))
     ui.column(() => {
-      status(game, preview)
+      status(game, standing, preview)
       if not notice.is_empty() { ui.label(notice, style: Style { color: :cyan }) }
     })
   })
@@ -48,6 +53,17 @@ fn heading(game: Game) {
     "{meters(reached)} of {meters(game.route.grade.top)} m, {game.past.size.with_noun("move", "moves")}, par {game.route.line.size}",
     style: dim,
   )
+}
+
+fn attempt_row(standing: Standing) {
+  ui.styled_text([Run { text: "Attempt {standing.attempt}, " }, style_run(standing.style)])
+}
+
+fn style_run(style: ascent.Style) -> Run {
+  Run {
+    text: style.title,
+    style: Style { color: if style.is_clean { :cyan } else { :magenta }, bold: true },
+  }
 }
 
 fn meters(cm: Int) -> Text { "{cm / 100}.{cm % 100 / 10}" }
@@ -111,14 +127,9 @@ fn lean_words(lean: Int) -> Text {
   "leaning {lean.abs()} cm {if lean < 0 { "left" } else { "right" }}"
 }
 
-fn status(game: Game, preview: Preview?) {
+fn status(game: Game, standing: Standing, preview: Preview?) {
   if game.mishap is some(mishap) { return explain_fall(game, mishap) }
-  if game.is_won() {
-    ui.label("TOPPED OUT!", style: Style { color: :green, bold: true })
-    ui.text("You took {game.past.size} moves, and the route setter took {game.route.line.size}.")
-    ui.label("Press w for a new wall.", style: bold)
-    return
-  }
+  if game.is_won() { return topped_out(game, standing) }
 
   match game.choice {
     :nothing => ui.text("Pick a hand (f, j) or a foot (v, n), and get both hands to the ★.")
@@ -137,6 +148,15 @@ fn status(game: Game, preview: Preview?) {
   }
 
   if preview is some(shown) { verdict(shown) }
+}
+
+fn topped_out(game: Game, standing: Standing) {
+  ui.styled_text([
+    Run { text: "TOPPED OUT! ", style: Style { color: :green, bold: true } },
+    style_run(standing.style),
+  ])
+  ui.text("You took {game.past.size} moves, and the route setter took {game.route.line.size}.")
+  ui.label("Press w for a new wall.", style: bold)
 }
 
 fn verdict(shown: Preview) {

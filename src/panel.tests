@@ -25,7 +25,8 @@ test "a fall names the limb, the hold and the numbers that caused it" {
 // The panel, with as much room as the smallest terminal gives it.
 fn rendered(game: Game, notice: Str = "") -> Frame {
   var session = ui.Session.new((width, 20))
-  session.render((edit provider) => with ui.View = edit provider { show(game, notice) })
+  standing = Standing { attempt: 1, style: :aided }
+  session.render((edit provider) => with ui.View = edit provider { show(game, standing, notice) })
 }
 
 fn lines(frame: Frame, from: Int, to: Int) -> List<Text> {

@@ -1,7 +1,7 @@
 // The screen's layout, and what each key does.
 import extra/term_ui as ui
+import ./attempt { Attempt }
 import ./body { Limb }
-import ./coach { Coach }
 import ./game { Game }
 import ./help
 import ./motion { Motion }
@@ -29,20 +29,19 @@ const look_step = 200.0
 // `looking_at` is a height that the player has paged to. It and `notice` only last until the next
 // key.
 pub type App {
-  game: Game,
+  attempt: Attempt,
   motion: Motion,
-  coach: Coach,
   notice: Text = "",
   looking_at: F64? = none,
   dialog: Dialog? = none,
 }
 
 pub fn App.new(take route: Route) -> App {
-  game = Game.new(route)
-  App { motion: Motion.leaving(game), coach: Coach.new(game.route), game }
+  attempt = Attempt.new(route, 1)
+  App { motion: Motion.leaving(attempt.game), attempt }
 }
 
-pub fn App.route(self) -> read Route { @game.route }
+pub fn App.game(self) -> read Game { @attempt.game }
 
 pub fn show(edit app: App) {
   ui.with_size((columns, rows) => {
@@ -53,10 +52,10 @@ pub fn show(edit app: App) {
 }
 
 fn play(edit app: App, screen_rows: Int) {
-  if app.motion.is_playing(app.game) and ui.every("motion", motion.tick) { app.motion.advance() }
+  if app.motion.is_playing(app.game()) and ui.every("motion", motion.tick) { app.motion.advance() }
   ui.row(height: :fill, gap: 1, () => {
     ui.with_size((columns, rows) => show_wall(edit app, columns, rows))
-    panel.show(app.game, app.notice)
+    panel.show(app.game(), app.standing(), app.notice)
   })
 
   help.key_line()
@@ -70,11 +69,12 @@ fn play(edit app: App, screen_rows: Int) {
 
 // The page keys go on from what's in the picture, so only the camera decides where the wall ends.
 fn show_wall(edit app: App, columns: Int, rows: Int) {
-  figure = app.motion.figure(app.game)
-  middle = scene.camera_for(app.game.route.wall, columns, rows, figure, app.looking_at).middle(rows)
+  figure = app.motion.figure(app.game())
+  middle =
+    scene.camera_for(app.game().route.wall, columns, rows, figure, app.looking_at).middle(rows)
   if ui.is_pressed(:page_up) { app.looking_at = middle + look_step }
   if ui.is_pressed(:page_down) { app.looking_at = middle - look_step }
-  ui.canvas((edit frame) => scene.draw(edit frame, app.game, figure, app.looking_at))
+  ui.canvas((edit frame) => scene.draw(edit frame, app.game(), figure, app.looking_at))
 }
 
 fn help_dialog(edit app: App, screen_rows: Int) {
@@ -112,13 +112,13 @@ fn handle_keys(edit app: App) {
   })
 
   for limb in Limb.all {
-    if ui.is_pressed(:char(limb_key(limb))) { app.game.pick(limb) }
+    if ui.is_pressed(:char(limb_key(limb))) { app.attempt.pick(limb) }
   }
 
-  if ui.is_pressed(:right) or ui.is_pressed(:down) { app.game.cycle(1) }
-  if ui.is_pressed(:left) or ui.is_pressed(:up) { app.game.cycle(-1) }
-  if ui.is_pressed(:char('r')) { app.game.choose(:rest) }
-  if ui.is_pressed(:escape) { app.game.cancel() }
+  if ui.is_pressed(:right) or ui.is_pressed(:down) { app.attempt.cycle(1) }
+  if ui.is_pressed(:left) or ui.is_pressed(:up) { app.attempt.cycle(-1) }
+  if ui.is_pressed(:char('r')) { app.attempt.choose(:rest) }
+  if ui.is_pressed(:escape) { app.attempt.cancel() }
   if is_enter_pressed() or ui.is_pressed(:char(' ')) { app.commit() }
   if ui.is_pressed(:char('u')) or ui.is_pressed(:backspace) { app.rewind() }
   if ui.is_pressed(:char('h')) { app.ask_for_hint() }
@@ -132,26 +132,24 @@ fn is_enter_pressed() -> Bool {
   ui.is_pressed(:enter) or ui.is_pressed(:char('j'), mods: :ctrl)
 }
 
+fn App.standing(self) -> panel.Standing {
+  panel.Standing { attempt: @attempt.number, style: @attempt.style }
+}
+
 fn App.commit(edit self) {
-  if @game.preview() is none { return }
-  @motion = Motion.leaving(@game)
-  @game.commit()
+  if @game().preview() is none { return }
+  @motion = Motion.leaving(@game())
+  @attempt.commit()
 }
 
 fn App.rewind(edit self) {
-  @motion = Motion.leaving(@game)
-  @game.rewind()
+  @motion = Motion.leaving(@game())
+  @attempt.rewind()
 }
 
 fn App.ask_for_hint(edit self) {
-  match @coach.hint(@game) else return {
-    :make(move) => {
-      @game.choose(move)
-      @notice = "Hint: this leads to the top."
-    }
-    :rewind(moves) => {
-      @game.cancel()
-      @notice = "Hint: rewind {moves.with_noun("move", "moves")}."
-    }
+  @notice = match @attempt.take_hint() else return {
+    :make(_) => "Hint: this leads to the top."
+    :rewind(moves) => "Hint: rewind {moves.with_noun("move", "moves")}."
   }
 }

@@ -1,6 +1,7 @@
 // These tests play as a person does, by typing keys and reading the screen.
 import random
 import extra/tui { Frame, Run }
+import ./ascent
 import ./climb
 import ./fixtures
 import ./holds
@@ -21,7 +22,7 @@ fn Player.on(route: Route) -> Player {
 
 // Returns the text on the screen after these keys, once the figure has stopped moving.
 fn Player.press(edit self, keys: Str) -> ignorable Text {
-  @session.send_keys(keys)
+  @session.send_keys(keys, uses_alt: false)
   var screen = @look()
   while @session.next_timeout() is some(wait) {
     @session.advance(wait)
@@ -40,10 +41,10 @@ fn Player.frame(edit self) -> Frame {
 fn Player.play(edit self, move: climb.Move) {
   key = if move is :reach(limb, _) { limb_key(limb) } else { 'r' }
   for _ in 0..30 {
-    if @app.game.choice != :move(move) { @press("{key}") }
+    if @app.game().choice != :move(move) { @press("{key}") }
   }
 
-  expect @app.game.choice == :move(move)
+  expect @app.game().choice == :move(move)
   @press("\r")
 }
 
@@ -80,7 +81,7 @@ test "after any two keys, a line feed does just what Enter does" {
 
 test "a route can be climbed with the keys" {
   var player = Player.new(4, :moderate)
-  for move in copy player.app.game.route.line {
+  for move in copy player.app.game().route.line {
     expect not player.press("").contains("TOPPED OUT")
     player.play(move)
   }
@@ -93,12 +94,32 @@ fn shown_grips(screen: Str) -> List<Int> {
   [5, 7].map(row => screen.lines()[row].words().last()?.to_int() else panic("no grip in {screen}"))
 }
 
+// The row with the attempt's style, which a rewind doesn't bring back.
+const attempt_row = 3
+
+fn without_style(screen: Str) -> Text {
+  var rest = copy screen
+  for style in ascent.Style.all { rest = rest.replace(", {style.title}", ",") }
+  rest
+}
+
+// The style is the last thing on its row.
+fn runs_without_style(frame: Frame) -> List<List<Run>> {
+  var rows = frame.runs()
+  edit row = rows[attempt_row]
+  row.truncate(
+    row.find_where(run => ascent.Style.all.any(style => style.title == run.text))
+      else panic("the panel always shows a style")
+  )
+  rows
+}
+
 test "the screen's preview is honest, and rewinding brings the same screen back" {
   set_time_limit(120s)
   var player = Player.new(5, each(Grade.hard, Grade.extreme)), rng = random.new(1)
   var seen = Set<Text>()
-  for move in copy player.app.game.route.line {
-    (before, moves_made) = (player.press(""), player.app.game.past.size)
+  for move in copy player.app.game().route.line {
+    (before, moves_made) = (player.press(""), player.app.game().past.size)
     for _ in 0..10 {
       preview = player.press(rng.choice(["f", "ff", "j", "jj", "v", "vv", "n", "nn", "r"]) else "")
       word = ["SAFE", "DEAD END", "FALL"].first_where(each => preview.contains(each)) else continue
@@ -112,12 +133,13 @@ test "the screen's preview is honest, and rewinding brings the same screen back"
           and after.contains("Press u to rewind.")
         player.press("u")
       } else {
-        grip = player.app.game.climber.grip
+        grip = player.app.game().climber.grip
         expect shown_grips(preview) == [grip.left, grip.right]
       }
     }
 
-    expect player.press("u".repeat(player.app.game.past.size - moves_made) + "\x1b") == before
+    rewound = player.press("u".repeat(player.app.game().past.size - moves_made) + "\x1b")
+    expect without_style(rewound) == without_style(before)
     player.play(move)
   }
 
@@ -234,10 +256,10 @@ fn is_just_above(upper: [Text], lower: [Text]) -> Bool {
 }
 
 // Takes the first fall that's on offer, if there is one.
-fn Game.try_to_fall(edit self) {
+fn Attempt.try_to_fall(edit self) {
   for limb in Limb.all {
-    for hold in @route.wall.targets(@climber, limb) {
-      if @climber.after(:reach(limb, hold)) is not none { continue }
+    for hold in @game.route.wall.targets(@game.climber, limb) {
+      if @game.climber.after(:reach(limb, hold)) is not none { continue }
       @choose(:reach(limb, hold))
       return @commit()
     }
@@ -259,11 +281,11 @@ test "wherever the climber is, each page key shows more of the wall until its en
   var player = Player.on(route)
   player.session.resize((columns, rows))
   for move in route.line[..Int(moves) % (route.line.size + 1)] {
-    player.app.game.choose(move)
-    player.app.game.commit()
+    player.app.attempt.choose(move)
+    player.app.attempt.commit()
   }
 
-  if falls { player.app.game.try_to_fall() }
+  if falls { player.app.attempt.try_to_fall() }
   var seen = wall_rows(player.press(""), columns)
   for is_upward in [starts_upward, not starts_upward, starts_upward] {
     (key, end) = if is_upward { (page_up, "★") } else { (page_down, "▀") }
@@ -293,12 +315,12 @@ test "a move is played out from the old stance to the new, and a rewind plays it
   var player = Player.new(1, :easy)
   player.press("h")
   for key in ["\r", "u"] {
-    from = player.app.game.climber.stance
+    from = player.app.game().climber.stance
     player.session.send_keys(key)
     for step in 0..=pose.steps {
       picture = Picture.new(player.frame())
-      expect player.app.game.climber.stance != from
-      picture.expect_figure(pose.between(from, player.app.game.climber.stance, step))
+      expect player.app.game().climber.stance != from
+      picture.expect_figure(pose.between(from, player.app.game().climber.stance, step))
       player.session.advance(motion.tick)
     }
   }
@@ -319,7 +341,7 @@ test "whatever is typed, cancelling and rewinding bring back the screen, colors 
   }
 
   player.press("")
-  var seen: List<List<List<Run>>> = [player.frame().runs()]
+  var seen: List<List<List<Run>>> = [runs_without_style(player.frame())]
   for _ in 0..40 {
     var keys = ""
     for _ in 0..rng.below(4) { keys.add(choosing_keys[rng.below(choosing_keys.size)]) }
@@ -329,14 +351,14 @@ test "whatever is typed, cancelling and rewinding bring back the screen, colors 
     screen = player.press(key)
     if key is "\r" | " " and word is not none {
       expect screen.contains("YOU FELL") == (word == "FALL")
-      seen.push(player.frame().runs())
+      seen.push(runs_without_style(player.frame()))
     } else if key is "u" | "\x7f" and seen.size > 1 {
       _ = seen.pop()
     }
 
     player.press("\x1b")
-    expect player.frame().runs() == seen.last()
-    stance = player.app.game.climber.stance
+    expect runs_without_style(player.frame()) == seen.last()
+    stance = player.app.game().climber.stance
     if not screen.contains("YOU FELL") {
       Picture.new(player.frame()).expect_figure(Pose.of(stance))
     }
@@ -350,7 +372,8 @@ test "a win can be rewound, one hand at a time" {
   var player = Player.on(fixtures.short_route())
   (start, one_hand) = (player.press(""), player.press("f\r"))
   expect not one_hand.contains("TOPPED OUT") and player.press("j\r").contains("TOPPED OUT")
-  expect player.press("u") == one_hand and player.press("u") == start
+  expect player.press("u") == one_hand.replace("ONSIGHT", "DOGGED")
+  expect player.press("u") == start.replace("ONSIGHT", "DOGGED")
 }
 
 test "after a fall, the hint's count of rewinds leads back to a way up" {
@@ -368,7 +391,7 @@ fn Player.make_moves(edit self, groups: Str) -> ignorable Text {
 
 fn Player.follow_hints_to_the_top(edit self) {
   for _ in 0..100 {
-    if @app.game.is_won() { break }
+    if @app.game().is_won() { break }
     screen = @press("h")
     expect screen.contains("Hint: this leads to the top.") and screen.contains("SAFE")
     @press("\r")
@@ -421,4 +444,26 @@ test "q quits from a terminal that's too small" {
   expect not player.session.has_quit()
   player.press("q")
   expect player.session.has_quit()
+}
+
+test "the panel shows the style so far" {
+  var player = Player.new(1, :easy)
+  (keys, style) = each(
+    ("", "ONSIGHT"),
+    ("uffvr\x1bu", "ONSIGHT"),
+    ("f\rvvv", "ONSIGHT"),
+    ("f\rvvv\r", "DOGGED"),
+    ("f\ru", "DOGGED"),
+    ("h\x1b", "AIDED"),
+    ("h\ru", "AIDED"),
+    ("f\rvvv\rh", "AIDED"),
+  )
+
+  expect player.press(keys).lines()[attempt_row].ends_with("Attempt 1, {style}")
+}
+
+test "topping out names the style, which h can't spoil, since there's no hint to give" {
+  var player = Player.on(fixtures.short_route())
+  top = player.make_moves("f j")
+  expect top.contains("TOPPED OUT! ONSIGHT") and player.press("h") == top
 }

@@ -1,0 +1,113 @@
+// One attempt at a wall: a game, with the style that it has earned so far. The game and the coach
+// can only be changed from here, so no fall, rewind or hint goes unmarked.
+import ./ascent { Style }
+import ./body { Limb }
+import ./climb { Move }
+import ./coach { Coach, Hint }
+import ./game { Game }
+import ./setter { Route }
+
+pub type Attempt {
+  pub readonly game: Game,
+  pub readonly number: Int,
+  pub readonly style: Style,
+  pub readonly has_begun: Bool = false,
+  coach: Coach,
+}
+  claim is_possible(@style, @number, @game)
+  claim @has_begun or (@game.moves.is_empty() and @style.is_clean)
+
+// Only a first attempt is an ONSIGHT, only a later one is a REDPOINT, and neither has a fall.
+fn is_possible(style: Style, number: Int, game: Game) -> Bool {
+  match style {
+    :onsight => number == 1 and game.mishap is none
+    :redpoint => number > 1 and game.mishap is none
+    :dogged | :aided => number >= 1
+  }
+}
+
+pub fn Attempt.new(take route: Route, number: Int) -> Attempt {
+  require number >= 1
+  claim identical(result.game, Game.new(route))
+  claim result.number == number and not result.has_begun
+
+  coach = Coach.new(route)
+  style: Style = if number == 1 { :onsight } else { :redpoint }
+  Attempt { game: Game.new(route), number, style, coach }
+}
+
+pub fn Attempt.pick(edit self, limb: Limb) { @game.pick(limb) }
+
+pub fn Attempt.cycle(edit self, steps: Int) { @game.cycle(steps) }
+
+pub fn Attempt.choose(edit self, move: Move) { @game.choose(move) }
+
+pub fn Attempt.cancel(edit self) { @game.cancel() }
+
+pub fn Attempt.commit(edit self) {
+  if @game.choice is not :move(_) { return }
+  @game.commit()
+  @has_begun = true
+  if @game.mishap is not none and @style.is_clean { @style = :dogged }
+}
+
+pub fn Attempt.rewind(edit self) {
+  if not @game.moves.is_empty() and @style.is_clean { @style = :dogged }
+  @game.rewind()
+}
+
+// Previews the hinted move, if the hint is one. Returns none at the top, where there's no hint.
+pub fn Attempt.take_hint(edit self) -> Hint? {
+  hint = try @coach.hint(@game)
+  (@style, @has_begun) = (:aided, true)
+  match hint {
+    :make(move) => @game.choose(move)
+    :rewind(_) => @game.cancel()
+  }
+
+  hint
+}
+
+type Action = pick(Limb) | cycle(Int) | choose(Move) | cancel | commit | rewind | hint
+
+// Whatever a player does, the style is the one that an onlooker would give, who sees only the game
+// and the hints. The attempt begins with its first move, fall or hint.
+fn style_is_what_was_earned(route: Route, number: Int, actions: [Action]) -> Bool {
+  require number >= 1
+  claim result
+
+  var attempt = Attempt.new(route, number)
+  var has_moved = false, had_setback = false, had_hint = false
+  for action in actions {
+    invariant attempt.number == number and attempt.has_begun == (has_moved or had_hint)
+    invariant attempt.style == earned_style(number == 1, had_setback, had_hint)
+
+    moves_before = attempt.game.moves.size
+    match action {
+      :pick(limb) => attempt.pick(limb)
+      :cycle(steps) => attempt.cycle(steps)
+      :choose(move) => attempt.choose(move)
+      :cancel => attempt.cancel()
+      :commit => attempt.commit()
+      :rewind => attempt.rewind()
+      :hint => if attempt.take_hint() is not none { had_hint = true }
+    }
+
+    if attempt.game.moves.size > moves_before { has_moved = true }
+    if attempt.game.moves.size < moves_before or attempt.game.mishap is not none {
+      had_setback = true
+    }
+  }
+
+  attempt.number == number
+    and attempt.has_begun == (has_moved or had_hint)
+    and attempt.style == earned_style(number == 1, had_setback, had_hint)
+}
+
+// A setback is a fall or a rewind.
+table earned_style(is_first: Bool, had_setback: Bool, had_hint: Bool) -> Style {
+  true  | false | false => :onsight
+  false | false | false => :redpoint
+  _     | true  | false => :dogged
+  _     | _     | true  => :aided
+}
