@@ -36,6 +36,19 @@ pub fn Attempt.new(take route: Route, number: Int) -> Attempt {
   Attempt { game: Game.new(route), number, style, coach }
 }
 
+pub fn Attempt.is_unfinished(self) -> Bool { @has_begun and not @game.is_won() }
+
+// Goes back to the ground for the next attempt, if this one has begun.
+pub fn Attempt.start_over(edit self) {
+  claim if old @has_begun {
+    identical(@game, Game.new(old @game.route)) and @number == old @number + 1 and not @has_begun
+  } else {
+    identical(self, old self)
+  }
+
+  if @has_begun { self = Attempt.new(@game.route, @number + 1) }
+}
+
 pub fn Attempt.pick(edit self, limb: Limb) { @game.pick(limb) }
 
 pub fn Attempt.cycle(edit self, steps: Int) { @game.cycle(steps) }

@@ -157,6 +157,7 @@ fn topped_out(game: Game, standing: Standing) {
   ])
   ui.text("You took {game.past.size} moves, and the route setter took {game.route.line.size}.")
   ui.label("Press w for a new wall.", style: bold)
+  ui.label("Press s to climb it again.", style: bold)
 }
 
 fn verdict(shown: Preview) {

@@ -17,7 +17,7 @@ table limb_key(limb: Limb) -> Char {
   :right_foot => 'n'
 }
 
-type Dialog = help | new_wall
+type Dialog = help | new_wall | start_over
 
 // The panel, and the whole width of a wall at its smallest, need this much room.
 const min_columns = 80
@@ -64,6 +64,7 @@ fn play(edit app: App, screen_rows: Int) {
   match app.dialog else return {
     :help => help_dialog(edit app, screen_rows)
     :new_wall => new_wall_dialog(edit app)
+    :start_over => start_over_dialog(edit app)
   }
 }
 
@@ -81,12 +82,7 @@ fn help_dialog(edit app: App, screen_rows: Int) {
   gap = if screen_rows >= help.rows_with_gaps { 1 } else { 0 }
   ui.dialog("help", "How to climb (Esc closes this)", width: :fixed(76), gap: gap, () => {
     help.page()
-    if ui.is_pressed(:escape)
-        or is_enter_pressed()
-        or ui.is_pressed(:char('?'))
-        or ui.is_pressed(:char('q')) {
-      app.dialog = none
-    }
+    if is_dismissed() or is_enter_pressed() or ui.is_pressed(:char('?')) { app.dialog = none }
   })
 }
 
@@ -100,9 +96,25 @@ fn new_wall_dialog(edit app: App) {
     }
 
     ui.label("Esc  stay on this one")
-    if ui.is_pressed(:escape) or ui.is_pressed(:char('q')) { app.dialog = none }
+    if is_dismissed() { app.dialog = none }
   })
 }
+
+fn start_over_dialog(edit app: App) {
+  ui.dialog("start over", "Start over?", width: :fixed(40), () => {
+    ui.label("This drops your unfinished attempt.")
+    ui.label("Enter  start over from the ground")
+    ui.label("Esc    keep climbing")
+    if is_enter_pressed() {
+      app.dialog = none
+      app.start_over()
+    }
+
+    if is_dismissed() { app.dialog = none }
+  })
+}
+
+fn is_dismissed() -> Bool { ui.is_pressed(:escape) or ui.is_pressed(:char('q')) }
 
 fn handle_keys(edit app: App) {
   ui.intercept_keys(event => {
@@ -122,6 +134,10 @@ fn handle_keys(edit app: App) {
   if is_enter_pressed() or ui.is_pressed(:char(' ')) { app.commit() }
   if ui.is_pressed(:char('u')) or ui.is_pressed(:backspace) { app.rewind() }
   if ui.is_pressed(:char('h')) { app.ask_for_hint() }
+  if ui.is_pressed(:char('s')) {
+    if app.attempt.is_unfinished() { app.dialog = :start_over } else { app.start_over() }
+  }
+
   if ui.is_pressed(:char('?')) { app.dialog = :help }
   if ui.is_pressed(:char('w')) { app.dialog = :new_wall }
   if ui.is_pressed(:char('q')) { ui.quit() }
@@ -145,6 +161,11 @@ fn App.commit(edit self) {
 fn App.rewind(edit self) {
   @motion = Motion.leaving(@game())
   @attempt.rewind()
+}
+
+fn App.start_over(edit self) {
+  @attempt.start_over()
+  @motion = Motion.leaving(@game())
 }
 
 fn App.ask_for_hint(edit self) {

@@ -467,3 +467,29 @@ test "topping out names the style, which h can't spoil, since there's no hint to
   top = player.make_moves("f j")
   expect top.contains("TOPPED OUT! ONSIGHT") and player.press("h") == top
 }
+
+test "s does nothing before an attempt begins" {
+  var player = Player.new(1, :easy)
+  before = player.press("uf")
+  expect player.press("s") == before
+}
+
+test "s asks before it drops an unfinished attempt, even one that's on the ground" {
+  var player = Player.new(1, :easy)
+  start = player.press("")
+  before = player.press(each("f\r", "f\rj", "f\ru", "h\x1b", "f\rvvv\r"))
+  question = player.press("s")
+  expect question.contains("Start over?") and not question.contains("…")
+  expect player.press("fhu \x1b") == before
+  again = player.press("s" + each("\r", "\n"))
+  expect again == start.replace("Attempt 1, ONSIGHT", "Attempt 2, REDPOINT")
+  expect player.press("us") == again
+}
+
+test "s doesn't ask at the top, unless a rewind has reopened the attempt" {
+  var player = Player.on(fixtures.short_route())
+  player.make_moves("f j")
+  expect player.press("s").contains("Attempt 2, REDPOINT")
+  expect player.make_moves("f j").contains("TOPPED OUT! REDPOINT")
+  expect player.press("us").contains("Start over?")
+}
