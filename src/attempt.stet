@@ -1,6 +1,6 @@
 // One attempt at a wall: a game, with the style that it has earned so far. The game and the coach
 // can only be changed from here, so no fall, rewind or hint goes unmarked.
-import ./ascent { Style }
+import ./ascent { Ascent, Style }
 import ./body { Limb }
 import ./climb { Move }
 import ./coach { Coach, Hint }
@@ -37,6 +37,11 @@ pub fn Attempt.new(take route: Route, number: Int) -> Attempt {
 }
 
 pub fn Attempt.is_unfinished(self) -> Bool { @has_begun and not @game.is_won() }
+
+// Returns none unless the climber is at the top.
+pub fn Attempt.ascent(self) -> Ascent? {
+  if @game.is_won() { Ascent { style: @style, moves: @game.moves.size } } else { none }
+}
 
 // Goes back to the ground for the next attempt, if this one has begun.
 pub fn Attempt.start_over(edit self) {

@@ -1,7 +1,7 @@
 // The panel beside the wall: the attempt, grip, balance, and what the chosen move would do.
 import extra/term_ui as ui
 import extra/tui { Color, Run, Style }
-import ./ascent
+import ./ascent { Ascent }
 import ./body { Limb, Stance }
 import ./climb { Fall, Hands }
 import ./game { Game, Mishap, Preview }
@@ -15,8 +15,9 @@ const cm_per_cell = 5
 const bold = Style { bold: true }
 const dim = Style { dim: true }
 
-// The attempt's number, and its style so far.
-pub data Standing { attempt: Int, style: ascent.Style }
+// The attempt's number, and its style so far. At the top, `unbeaten` is the wall's best ascent, or
+// none if this one is a new best.
+pub data Standing { attempt: Int, style: ascent.Style, unbeaten: Ascent? }
 
 pub fn show(game: Game, standing: Standing, notice: Str) {
   preview = game.preview()
@@ -156,6 +157,12 @@ fn topped_out(game: Game, standing: Standing) {
     style_run(standing.style),
   ])
   ui.text("You took {game.past.size} moves, and the route setter took {game.route.line.size}.")
+  if standing.unbeaten is some(best) {
+    ui.label("Best: {best.summary()} moves")
+  } else {
+    ui.label("New best!", style: Style { color: :green, bold: true })
+  }
+
   ui.label("Press w for a new wall.", style: bold)
   ui.label("Press s to climb it again.", style: bold)
 }

@@ -25,7 +25,7 @@ test "a fall names the limb, the hold and the numbers that caused it" {
 // The panel, with as much room as the smallest terminal gives it.
 fn rendered(game: Game, notice: Str = "") -> Frame {
   var session = ui.Session.new((width, 20))
-  standing = Standing { attempt: 1, style: :aided }
+  standing = Standing { attempt: 1, style: :aided, unbeaten: none }
   session.render((edit provider) => with ui.View = edit provider { show(game, standing, notice) })
 }
 

@@ -4,6 +4,7 @@ import ./attempt { Attempt }
 import ./body { Limb }
 import ./game { Game }
 import ./help
+import ./logbook { Logbook, WallId }
 import ./motion { Motion }
 import ./panel
 import ./scene
@@ -30,7 +31,9 @@ const look_step = 200.0
 // key.
 pub type App {
   attempt: Attempt,
+  book: Logbook,
   motion: Motion,
+  is_new_best: Bool = false,
   notice: Text = "",
   looking_at: F64? = none,
   dialog: Dialog? = none,
@@ -38,7 +41,13 @@ pub type App {
 
 pub fn App.new(take route: Route) -> App {
   attempt = Attempt.new(route, 1)
-  App { motion: Motion.leaving(attempt.game), attempt }
+  App { motion: Motion.leaving(attempt.game), attempt, book: Logbook.new() }
+}
+
+fn App.open(edit self, wall: WallId) {
+  @attempt = @book.attempt_on(setter.set_route(wall.seed, wall.grade))
+  @motion = Motion.leaving(@game())
+  @dialog = none
 }
 
 pub fn App.game(self) -> read Game { @attempt.game }
@@ -91,7 +100,7 @@ fn new_wall_dialog(edit app: App) {
     for index, grade in Grade.all {
       ui.label("{index + 1}    {grade.name.pad_end(10)}{grade.top / 100} m")
       if ui.is_pressed(:char(Char(u8('1' + index)))) {
-        app = App.new(setter.set_route(setter.random_seed(), grade))
+        app.open(WallId { grade, seed: setter.random_seed() })
       }
     }
 
@@ -149,18 +158,22 @@ fn is_enter_pressed() -> Bool {
 }
 
 fn App.standing(self) -> panel.Standing {
-  panel.Standing { attempt: @attempt.number, style: @attempt.style }
+  unbeaten = if @is_new_best { none } else { @book.best(WallId.of(@game().route)) }
+  panel.Standing { attempt: @attempt.number, style: @attempt.style, unbeaten }
 }
 
 fn App.commit(edit self) {
   if @game().preview() is none { return }
   @motion = Motion.leaving(@game())
   @attempt.commit()
+  @record()
 }
 
 fn App.rewind(edit self) {
   @motion = Motion.leaving(@game())
+  has_moves = not @game().moves.is_empty()
   @attempt.rewind()
+  if has_moves { @record() }
 }
 
 fn App.start_over(edit self) {
@@ -173,4 +186,8 @@ fn App.ask_for_hint(edit self) {
     :make(_) => "Hint: this leads to the top."
     :rewind(moves) => "Hint: rewind {moves.with_noun("move", "moves")}."
   }
+
+  @record()
 }
+
+fn App.record(edit self) { @is_new_best = @book.record(@attempt) }

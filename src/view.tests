@@ -493,3 +493,22 @@ test "s doesn't ask at the top, unless a rewind has reopened the attempt" {
   expect player.make_moves("f j").contains("TOPPED OUT! REDPOINT")
   expect player.press("us").contains("Start over?")
 }
+
+test "topping out says New best, or else shows the best" {
+  var player = Player.on(fixtures.short_route())
+  ascents: List<(Str, Str)> = [
+    ("h\x1bf\rj\r", "New best"),
+    ("sr\rr\ruf\rj\r", "New best"),
+    ("uj\r", "Best: DOGGED in 3 moves"),
+    ("uuuf\rj\r", "New best"),
+    ("sr\rr\rf\rj\r", "New best"),
+    ("uuuuf\rj\r", "Best: REDPOINT in 4 moves"),
+  ]
+
+  for (keys, verdict) in ascents {
+    top = player.press(keys)
+    expect top.contains(verdict) and top.lower_ascii().count("best") == 1
+    expect top.contains("Press s to climb it again.") and not top.contains("…")
+    expect player.press("fh\r") == top
+  }
+}

@@ -1,0 +1,81 @@
+// The record of every wall that has been attempted. This module knows nothing about files.
+import ./ascent { Ascent }
+import ./attempt { Attempt }
+import ./setter { Grade, Route }
+
+pub data WallId { grade: Grade, seed: Int }
+
+pub fn WallId.of(route: Route) -> WallId { WallId { grade: route.grade, seed: route.seed } }
+
+// `attempts` counts those that have begun. `last_played` is higher for a wall that was played more
+// recently. It isn't a time, since a clock can go back.
+pub data Entry { wall: WallId, par: Size, attempts: Int, best: Ascent?, last_played: Int }
+
+// The entries are frozen because the whole logbook is copied for each key that's pressed.
+pub type Logbook { entries: Map<WallId, Frozen<Entry>> = Map(), last_played: Int = 0 }
+  claim every method { keeps_every_best(old self, self) }
+
+// No wall's best ascent is lost or gets worse.
+spec fn keeps_every_best(before: Logbook, after: Logbook) -> Bool {
+  every wall: WallId {
+    if before.best(wall) is some(was) {
+      after.best(wall) is some(now) and not was.beats(now)
+    } else {
+      true
+    }
+  }
+}
+
+pub fn Logbook.new() -> Logbook { Logbook {} }
+
+pub fn Logbook.best(self, wall: WallId) -> Ascent? { (try @entries.get(wall)).best }
+
+fn Logbook.attempts(self, wall: WallId) -> Int { @entries.get(wall)?.attempts else 0 }
+
+// Call this after each move, fall, rewind or hint. Returns whether it logged a new best ascent.
+pub fn Logbook.record(edit self, attempt: Attempt) -> Bool {
+  require attempt.has_begun
+  claim @attempts(WallId.of(attempt.game.route)) == attempt.number
+
+  // An ascent is a new best if it's the wall's first or beats its best.
+  claim result
+    == (attempt.ascent() is some(ascent)
+      and if (old self).best(WallId.of(attempt.game.route)) is some(best) {
+        ascent.beats(best)
+      } else {
+        true
+      })
+
+  // It's then logged with the attempt's own style and moves. No best changes in any other way.
+  claim every any_wall: WallId {
+    if result and any_wall == WallId.of(attempt.game.route) {
+      attempt.game.is_won()
+        and @best(any_wall) == Ascent { style: attempt.style, moves: attempt.game.past.size }
+    } else {
+      @best(any_wall) == (old self).best(any_wall)
+    }
+  }
+
+  wall = WallId.of(attempt.game.route)
+  is_new_best = @is_new_best(wall, attempt.ascent())
+  @last_played += 1
+  @entries[wall] = Frozen.of(Entry {
+    wall,
+    par: attempt.game.route.line.size,
+    attempts: attempt.number,
+    best: if is_new_best { attempt.ascent() } else { @best(wall) },
+    last_played: @last_played,
+  })
+
+  is_new_best
+}
+
+fn Logbook.is_new_best(self, wall: WallId, ascent: Ascent?) -> Bool {
+  made = ascent else return false
+  made.beats(@best(wall) else return true)
+}
+
+// The attempt that a player who comes to this route is on.
+pub fn Logbook.attempt_on(self, route: Route) -> Attempt {
+  Attempt.new(route, @attempts(WallId.of(route)) + 1)
+}
