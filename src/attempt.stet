@@ -38,6 +38,21 @@ pub fn Attempt.new(take route: Route, number: Int) -> Attempt {
 
 pub fn Attempt.is_unfinished(self) -> Bool { @has_begun and not @game.is_won() }
 
+// All that's needed to come back to an unfinished attempt, apart from its wall and its number.
+pub data Progress { style: Style, moves: List<Move> }
+
+// Returns none unless the attempt is unfinished.
+pub fn Attempt.progress(self) -> Progress? {
+  if @is_unfinished() { Progress { style: @style, moves: @game.moves } } else { none }
+}
+
+// Returns none if no player could have left this attempt unfinished.
+pub fn Attempt.resume(route: Route, number: Int, progress: Progress) -> Attempt? {
+  game = try Game.replay(route, progress.moves)
+  if game.is_won() or not is_possible(progress.style, number, game) { return none }
+  Attempt { game, number, style: progress.style, has_begun: true, coach: Coach.new(route) }
+}
+
 // Returns none unless the climber is at the top.
 pub fn Attempt.ascent(self) -> Ascent? {
   if @game.is_won() { Ascent { style: @style, moves: @game.moves.size } } else { none }

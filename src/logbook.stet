@@ -1,6 +1,6 @@
 // The record of every wall that has been attempted. This module knows nothing about files.
 import ./ascent { Ascent }
-import ./attempt { Attempt }
+import ./attempt { Attempt, Progress }
 import ./setter { Grade, Route }
 
 pub data WallId { grade: Grade, seed: Int }
@@ -9,7 +9,14 @@ pub fn WallId.of(route: Route) -> WallId { WallId { grade: route.grade, seed: ro
 
 // `attempts` counts those that have begun. `last_played` is higher for a wall that was played more
 // recently. It isn't a time, since a clock can go back.
-pub data Entry { wall: WallId, par: Size, attempts: Int, best: Ascent?, last_played: Int }
+pub data Entry {
+  wall: WallId,
+  par: Size,
+  attempts: Int,
+  best: Ascent?,
+  unfinished: Progress?,
+  last_played: Int,
+}
 
 // The entries are frozen because the whole logbook is copied for each key that's pressed.
 pub type Logbook { entries: Map<WallId, Frozen<Entry>> = Map(), last_played: Int = 0 }
@@ -64,6 +71,7 @@ pub fn Logbook.record(edit self, attempt: Attempt) -> Bool {
     par: attempt.game.route.line.size,
     attempts: attempt.number,
     best: if is_new_best { attempt.ascent() } else { @best(wall) },
+    unfinished: attempt.progress(),
     last_played: @last_played,
   })
 
@@ -75,7 +83,16 @@ fn Logbook.is_new_best(self, wall: WallId, ascent: Ascent?) -> Bool {
   made.beats(@best(wall) else return true)
 }
 
-// The attempt that a player who comes to this route is on.
-pub fn Logbook.attempt_on(self, route: Route) -> Attempt {
-  Attempt.new(route, @attempts(WallId.of(route)) + 1)
+// Starting over isn't playing, so the wall keeps its place.
+pub fn Logbook.drop_unfinished(edit self, wall: WallId) {
+  entry = @entries.get(wall) else return
+  @entries[wall] = Frozen.of(Entry { ..entry, unfinished: none })
+}
+
+// The attempt that a player who comes to this route is on: the unfinished one, or else the next.
+// Returns none if the unfinished one breaks the rules.
+pub fn Logbook.attempt_on(self, route: Route) -> Attempt? {
+  entry = @entries.get(WallId.of(route)) else return Attempt.new(route, 1)
+  progress = entry.unfinished else return Attempt.new(route, entry.attempts + 1)
+  Attempt.resume(route, entry.attempts, progress)
 }

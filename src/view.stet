@@ -46,6 +46,7 @@ pub fn App.new(take route: Route) -> App {
 
 fn App.open(edit self, wall: WallId) {
   @attempt = @book.attempt_on(setter.set_route(wall.seed, wall.grade))
+    else panic("only real attempts are logged")
   @motion = Motion.leaving(@game())
   @dialog = none
 }
@@ -177,6 +178,7 @@ fn App.rewind(edit self) {
 }
 
 fn App.start_over(edit self) {
+  if @attempt.is_unfinished() { @book.drop_unfinished(WallId.of(@game().route)) }
   @attempt.start_over()
   @motion = Motion.leaving(@game())
 }
