@@ -2,7 +2,7 @@
 import ./body { Limb, Limbs }
 import ./game { Game }
 import ./holds { Hold, Kind, Point }
-import ./setter { Route }
+import ./setter { Grade, Route }
 import ./wall { Wall }
 
 pub fn hold(x: Int, y: Int, kind: Kind = :jug) -> Hold { Hold { at: Point { x, y }, kind } }
@@ -30,9 +30,9 @@ pub fn ladder(rungs: Int, kind: Kind) -> Wall {
 }
 
 // A route of crimps, whose top is in reach from the start.
-pub fn short_route() -> Route {
+pub fn short_route(seed: Int = 0, grade: Grade = :easy) -> Route {
   top = hold(100, 210, :top)
-  Route.checked(0, :easy, ladder(5, :crimp), [:reach(:left_hand, top), :reach(:right_hand, top)])
+  Route.checked(seed, grade, ladder(5, :crimp), [:reach(:left_hand, top), :reach(:right_hand, top)])
     else panic("that line climbs it")
 }
 

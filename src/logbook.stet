@@ -96,3 +96,7 @@ pub fn Logbook.attempt_on(self, route: Route) -> Attempt? {
   progress = entry.unfinished else return Attempt.new(route, entry.attempts + 1)
   Attempt.resume(route, entry.attempts, progress)
 }
+
+pub fn Logbook.latest_first(self) -> List<Frozen<Entry>> {
+  @entries.values().sorted_by(entry => -entry.last_played)
+}

@@ -2,13 +2,7 @@ import random
 import ./ascent { Style }
 import ./body { Limb }
 import ./climb
-import ./fixtures
-
-// The same short wall, under another name.
-fn route_named(seed: Int, grade: Grade) -> Route {
-  short = fixtures.short_route()
-  Route.checked(seed, grade, short.wall, short.line) else panic("it's the same wall")
-}
+import ./fixtures { short_route }
 
 fn Logbook.visit(self, route: Route) -> Attempt {
   @attempt_on(route) else panic("only real attempts were logged")
@@ -40,7 +34,7 @@ fn Model.end_attempt(edit self) {
 test "random play on three walls matches a plain model, and each climb waits as it was left" (
   seed: Int,
 ) {
-  routes = [route_named(0, :easy), route_named(1, :easy), route_named(0, :hard)]
+  routes = [short_route(0, :easy), short_route(1, :easy), short_route(0, :hard)]
   var rng = random.new(seed), book = Logbook.new(), models = List.filled(3, Model {})
   var left = routes.map(route => book.visit(route))
   for _ in 0..30 {
@@ -95,7 +89,7 @@ test "random play on three walls matches a plain model, and each climb waits as 
 }
 
 test "an attempt that no player could have left isn't resumed" {
-  route = fixtures.short_route()
+  route = short_route()
   to_a_fall = List.filled(15, climb.Move.rest)
   expect Attempt.resume(route, 1, Progress { style: :dogged, moves: to_a_fall }) is not none
   (number, progress) = each(

@@ -1,7 +1,8 @@
-// Reads a picture of the wall back from its cells, as a player would.
+// Reads a picture of the wall back from its cells, and a dialog's words, as a player would.
 import extra/tui { Color, Frame, Style }
 import ./body { Limb }
 import ./pose { Pose, Spot }
+import ./setter { Grade }
 
 pub data Cell { column: Int, row: Int, glyph: Char, style: Style }
 
@@ -136,4 +137,18 @@ pub fn Picture.expect_figure(self, figure: Pose, picked: [Spot] = []) {
   ) == []
   all = dots + picked
   expect skeleton.filter(bone => not @shows(bone, all)) == []
+}
+
+// The rows of a dialog that aren't blank, with one space between their words and no scroll bar.
+pub fn dialog_rows(screen: Str) -> List<Text> {
+  inside = screen.lines().filter_map(line => line.split_text("│").get(1))
+  inside.map(row => row.replace("┃", "").words().list().join(" ")).filter(row => not row.is_empty())
+}
+
+// The logbook's totals and its rows, without the headings or the keys.
+pub fn logbook_rows(screen: Str) -> List<Text> {
+  expect screen.contains("Logbook") and not screen.contains("…")
+  dialog_rows(screen).filter(row => {
+    row.starts_with("Walls topped") or Grade.from_name(row.cut(' ').0) is not none
+  })
 }

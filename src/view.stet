@@ -4,6 +4,7 @@ import ./attempt { Attempt }
 import ./body { Limb }
 import ./game { Game }
 import ./help
+import ./listing { Listing }
 import ./logbook { Logbook, WallId }
 import ./motion { Motion }
 import ./panel
@@ -18,7 +19,7 @@ table limb_key(limb: Limb) -> Char {
   :right_foot => 'n'
 }
 
-type Dialog = help | new_wall | start_over
+type Dialog = help | new_wall | start_over | logbook(Listing)
 
 // The panel, and the whole width of a wall at its smallest, need this much room.
 const min_columns = 80
@@ -75,6 +76,7 @@ fn play(edit app: App, screen_rows: Int) {
     :help => help_dialog(edit app, screen_rows)
     :new_wall => new_wall_dialog(edit app)
     :start_over => start_over_dialog(edit app)
+    :logbook(_) => logbook_dialog(edit app)
   }
 }
 
@@ -124,6 +126,17 @@ fn start_over_dialog(edit app: App) {
   })
 }
 
+fn logbook_dialog(edit app: App) {
+  ui.dialog("logbook", "Logbook", width: :fill, height: :fill, gap: 1, () => {
+    if edit app.dialog is some(:logbook(list)) {
+      list.show()
+      if is_enter_pressed() and list.selected_wall() is some(wall) { app.open(wall) }
+    }
+
+    if is_dismissed() { app.dialog = none }
+  })
+}
+
 fn is_dismissed() -> Bool { ui.is_pressed(:escape) or ui.is_pressed(:char('q')) }
 
 fn handle_keys(edit app: App) {
@@ -148,6 +161,7 @@ fn handle_keys(edit app: App) {
     if app.attempt.is_unfinished() { app.dialog = :start_over } else { app.start_over() }
   }
 
+  if ui.is_pressed(:char('l')) { app.dialog = :logbook(Listing.new(app.book)) }
   if ui.is_pressed(:char('?')) { app.dialog = :help }
   if ui.is_pressed(:char('w')) { app.dialog = :new_wall }
   if ui.is_pressed(:char('q')) { ui.quit() }

@@ -6,7 +6,7 @@ import ./climb
 import ./fixtures
 import ./holds
 import ./pose { Pose }
-import ./screens { Picture }
+import ./screens { Picture, logbook_rows }
 import ./setter { Grade }
 
 const page_up = "\x1b[5~"
@@ -511,4 +511,59 @@ test "topping out says New best, or else shows the best" {
     expect top.contains("Press s to climb it again.") and not top.contains("…")
     expect player.press("fh\r") == top
   }
+}
+
+test "an empty logbook has no rows, and no key moves the climber behind it" {
+  var player = Player.new(1, :easy)
+  before = player.press("usf")
+  expect logbook_rows(player.press("l")) == ["Walls topped: 0 Hardest clean: none"]
+  expect player.press("\x1b[B\r hs\x1b") == before
+}
+
+// Goes to a short wall with this seed and grade, and types the keys there.
+fn Player.visit(edit self, seed: Int, grade: Grade, keys: Str) {
+  @app.attempt = @app.book.attempt_on(fixtures.short_route(seed, grade)) else panic("it's sound")
+  @press(keys)
+}
+
+test "the logbook has totals, and the walls that were played most recently come first" {
+  var player = Player.on(fixtures.short_route())
+  player.visit(1, :hard, "f\rj\r")
+  player.visit(2, :extreme, "h\rh\r")
+  player.visit(3, :severe, "f\ruf\rj\r")
+  player.visit(4, :easy, "f\rs\rf\rj\rsr\r")
+  player.visit(Int.min_value(), :moderate, "r\r")
+  player.visit(1, :hard, "r\r")
+  player.visit(3, :severe, "suf")
+  player.visit(4, :easy, "s\r")
+  expect logbook_rows(player.press("l")) == [
+    "Walls topped: 4 Hardest clean: hard",
+    "hard 1 2 2 ONSIGHT in 2 unfinished",
+    "moderate -9223372036854775808 1 2 project unfinished",
+    "easy 4 3 2 REDPOINT in 2",
+    "severe 3 1 2 DOGGED in 2",
+    "extreme 2 1 2 AIDED in 2",
+  ]
+}
+
+test "arrows and page keys go through the logbook, and Enter opens that wall" {
+  var player = Player.on(fixtures.short_route())
+  for seed in 1..=50 {
+    var attempt = Attempt.new(fixtures.short_route(seed), 1)
+    _ = attempt.take_hint()
+    _ = player.app.book.record(attempt)
+  }
+
+  (keys, seed) = each(
+    ("", 50),
+    ("\x1b[B\x1b[B\x1b[A", 49),
+    ("\x1b[C\x1b[C\x1b[D", 49),
+    (page_down.repeat(5), 1),
+    (page_down.repeat(5) + page_up.repeat(5), 50),
+  )
+
+  rows = logbook_rows(player.press("l" + keys))
+  expect rows.has("easy {seed} 1 2 project unfinished")
+  screen = player.press(each("\r", "\n"))
+  expect screen.contains("Wall {seed}, easy") and screen.contains("Attempt 1, AIDED")
 }
