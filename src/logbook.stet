@@ -1,4 +1,5 @@
 // The record of every wall that has been attempted. This module knows nothing about files.
+import bytes { Bytes }
 import ./ascent { Ascent }
 import ./attempt { Attempt, Progress }
 import ./setter { Grade, Route }
@@ -18,6 +19,8 @@ pub data Entry {
   last_played: Int,
 }
 
+pub Entry is Bytes { is_saved = true }
+
 // The entries are frozen because the whole logbook is copied for each key that's pressed.
 pub type Logbook { entries: Map<WallId, Frozen<Entry>> = Map(), last_played: Int = 0 }
   claim every method { keeps_every_best(old self, self) }
@@ -33,7 +36,17 @@ spec fn keeps_every_best(before: Logbook, after: Logbook) -> Bool {
   }
 }
 
-pub fn Logbook.new() -> Logbook { Logbook {} }
+pub fn Logbook.new(saved: [Entry] = []) -> Logbook {
+  var book = Logbook {}
+  for entry in saved {
+    book.entries[entry.wall] = Frozen.of(entry)
+    book.last_played = max(book.last_played, entry.last_played)
+  }
+
+  book
+}
+
+pub fn Logbook.entry(self, wall: WallId) -> Frozen<Entry>? { @entries.get(wall) }
 
 pub fn Logbook.best(self, wall: WallId) -> Ascent? { (try @entries.get(wall)).best }
 

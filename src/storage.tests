@@ -1,0 +1,97 @@
+import system { FakeDisk, FakeEnv }
+import ./ascent { Ascent }
+import ./attempt { Progress }
+import ./fixtures
+
+with Env = FakeEnv.new(), Fs, Disk, FileInfo, FileControl = FakeDisk.new()
+
+fn sample() -> Entry {
+  Entry {
+    wall: WallId { grade: :hard, seed: -5 },
+    par: 30,
+    attempts: 2,
+    best: Ascent { style: :dogged, moves: 28 },
+    unfinished: Progress {
+      style: :redpoint,
+      moves: [:rest, :reach(:left_hand, fixtures.hold(1, 2))],
+    },
+    last_played: 7,
+  }
+}
+
+const sample_file = "book/hard_-5.wall"
+
+fn save_in_book(entry: Entry) {
+  _lock = lock("book")
+  save("book", entry)
+}
+
+test "the folder is under XDG_DATA_HOME, or else under HOME" {
+  expect find_folder() fails :no_home
+  Env.vars["HOME"] = "/me"
+  expect find_folder().display() == "/me/.local/share/one-hold"
+  Env.vars["XDG_DATA_HOME"] = ""
+  expect find_folder().display() == "/me/.local/share/one-hold"
+  Env.vars["XDG_DATA_HOME"] = "/data"
+  expect find_folder().display() == "/data/one-hold"
+}
+
+test "any entry is read back as it was saved" (drawn: Entry, attempts: u32, plays: u32) {
+  entry = Entry { ..drawn, attempts: Int(attempts) + 1, last_played: Int(plays) + 1 }
+  save_in_book(entry)
+  expect load("book").latest_first() == [Frozen.of(entry)]
+}
+
+test "a file with any bit changed, or cut short anywhere, is damaged" {
+  whole = encode(sample())
+  for at in 0..whole.size {
+    expect decode(whole[..at]) is none
+    for bit in 0..8 {
+      var changed = copy whole
+      changed[at] ^= u8(1 << bit)
+      expect decode(changed) is none
+    }
+  }
+}
+
+test "one bad file makes the logbook damaged" {
+  save_in_book(sample())
+  wall = WallId { grade: :easy, seed: 1 }
+  Fs.files["book/easy_1.wall"] = each(
+    copy "junk".bytes,
+    encode(sample()),
+    encode(Entry { ..sample(), wall, attempts: 0 }),
+    encode(Entry { ..sample(), wall, attempts: Int.max_value() }),
+    encode(Entry { ..sample(), wall, last_played: Int.max_value() }),
+  )
+
+  expect load("book") fails :damaged
+}
+
+test "files that aren't the logbook's are passed over" {
+  save_in_book(sample())
+  for name in ["notes.txt", "._hard_-5.wall"] { Fs.files["book/{name}"] = [1] }
+  expect load("book").latest_first() == [Frozen.of(sample())]
+}
+
+test "a file that can't be read isn't taken for one that's missing" {
+  save_in_book(sample())
+  Fs.denied = [sample_file]
+  expect load("book") fails :unreadable
+}
+
+test "a trial save and a failed one both leave the folder as it was" {
+  save_in_book(sample())
+  before = copy Fs.files
+  check_writable("book")
+  Fs.free_bytes = 0
+  expect save("book", Entry { ..sample(), attempts: 3 }) fails :unwritable
+  expect Fs.files == before
+}
+
+test "only one lock is held at a time" {
+  held = lock("book")
+  expect lock("book") fails :in_use
+  _ = take held
+  _ = lock("book")
+}
