@@ -6,13 +6,15 @@ import io
 import screen_io { ScreenIo }
 import terminal
 import extra/term_ui as ui
+import ./keeper { Keeper }
+import ./logbook { WallId }
 import ./setter { Grade }
 import ./view { App }
 
-// A turn-based climbing puzzle.
+// A turn-based climbing puzzle. With no options, it resumes your last climb if that's unfinished.
 data Options {
-  grade: Grade = :easy,  // how hard the wall is
-  seed: Int?,            // climb the wall with this number, and not a random one
+  grade: Grade?,  // how hard the wall is (easy by default)
+  seed: Int?,     // climb the wall with this number, and not a random one
 }
 
 Options is cli.Cli { grade as "-g --grade", seed as "-s --seed" }
@@ -36,9 +38,19 @@ fn run_on_screen(edit app: App) -> ui.Ending {
   ending
 }
 
+fn first_wall(options: Options, log: Keeper) -> WallId {
+  if options.grade is none and options.seed is none and log.waiting_wall() is some(wall) {
+    return wall
+  }
+
+  WallId { grade: options.grade else :easy, seed: options.seed else setter.random_seed() }
+}
+
 fn main() -> u8 {
   options = cli.read<Options>("one-hold") catch e { return cli.report(e) }
-  var app = App.new(setter.set_route(options.seed else setter.random_seed(), options.grade))
+  (log, _lock) = keeper.open()
+  wall = first_wall(options, log)
+  var app = App.new(log, setter.set_route(wall.seed, wall.grade))
   ending = run_on_screen(edit app) catch e {
     return io.report(1, "one-hold: can't use the terminal: {e}")
   }

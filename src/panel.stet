@@ -7,6 +7,7 @@ import ./climb { Fall, Hands }
 import ./game { Game, Mishap, Preview }
 import ./holds { Hold }
 import ./scene
+import ./storage { Trouble }
 
 pub const width = 31
 const bar_cells = 20
@@ -17,7 +18,9 @@ const dim = Style { dim: true }
 
 // The attempt's number, and its style so far. At the top, `unbeaten` is the wall's best ascent, or
 // none if this one is a new best.
-pub data Standing { attempt: Int, style: ascent.Style, unbeaten: Ascent? }
+pub type Standing =
+  | logged(attempt: Int, style: ascent.Style, unbeaten: Ascent?)
+  | not_logged(Trouble)
 
 pub fn show(game: Game, standing: Standing, notice: Str) {
   preview = game.preview()
@@ -57,7 +60,15 @@ fn heading(game: Game) {
 }
 
 fn attempt_row(standing: Standing) {
-  ui.styled_text([Run { text: "Attempt {standing.attempt}, " }, style_run(standing.style)])
+  match standing {
+    :logged(attempt, style, _) =>
+      ui.styled_text([Run { text: "Attempt {attempt}, " }, style_run(style)])
+    :not_logged(trouble) => not_logged(trouble)
+  }
+}
+
+pub fn not_logged(trouble: Trouble) {
+  ui.label("Not logged: {trouble.reason}", style: Style { color: :yellow, bold: true })
 }
 
 fn style_run(style: ascent.Style) -> Run {
@@ -152,15 +163,15 @@ fn status(game: Game, standing: Standing, preview: Preview?) {
 }
 
 fn topped_out(game: Game, standing: Standing) {
-  ui.styled_text([
-    Run { text: "TOPPED OUT! ", style: Style { color: :green, bold: true } },
-    style_run(standing.style),
-  ])
+  cheer = Style { color: :green, bold: true }
+  var headline: List<Run> = [Run { text: "TOPPED OUT! ", style: cheer }]
+  if standing is :logged(_, style, _) { headline.push(style_run(style)) }
+  ui.styled_text(headline)
   ui.text("You took {game.past.size} moves, and the route setter took {game.route.line.size}.")
-  if standing.unbeaten is some(best) {
-    ui.label("Best: {best.summary()} moves")
-  } else {
-    ui.label("New best!", style: Style { color: :green, bold: true })
+  match standing {
+    :logged(_, _, some(best)) => ui.label("Best: {best.summary()} moves")
+    :logged(_, _, none) => ui.label("New best!", style: cheer)
+    :not_logged(_) => {}
   }
 
   ui.label("Press w for a new wall.", style: bold)

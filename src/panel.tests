@@ -25,7 +25,7 @@ test "a fall names the limb, the hold and the numbers that caused it" {
 // The panel, with as much room as the smallest terminal gives it.
 fn rendered(game: Game, notice: Str = "") -> Frame {
   var session = ui.Session.new((width, 20))
-  standing = Standing { attempt: 1, style: :aided, unbeaten: none }
+  standing = Standing.logged(1, :aided, none)
   session.render((edit provider) => with ui.View = edit provider { show(game, standing, notice) })
 }
 
@@ -176,4 +176,14 @@ test "the heading has the wall, the higher hand's height, the moves made and par
   game.pick(each(Limb.left_hand, :right_hand))
   expect lines(rendered(game), 2, 3) == ["1.6 of 5.0 m, 0 moves, par 2"]
   expect lines(rendered(committed(game)), 2, 3) == ["2.1 of 5.0 m, 1 move, par 2"]
+}
+
+test "each reason for not logging fits on the attempt's row" {
+  (game, trouble) = (Game.new(fixtures.short_route()), each(Trouble.all))
+  var session = ui.Session.new((width, 20))
+  frame = session.render((edit provider) => with ui.View = edit provider {
+    show(game, :not_logged(trouble), "")
+  })
+
+  expect lines(frame, 3, 4) == ["Not logged: {trouble.reason}"]
 }

@@ -4,12 +4,14 @@ import ./attempt { Attempt }
 import ./body { Limb }
 import ./game { Game }
 import ./help
+import ./keeper { Keeper }
 import ./listing { Listing }
-import ./logbook { Logbook, WallId }
+import ./logbook { WallId }
 import ./motion { Motion }
 import ./panel
 import ./scene
 import ./setter { Grade, Route }
+import ./storage { Trouble }
 
 // The left hand's keys are under the player's left hand, and the feet are in the row below.
 table limb_key(limb: Limb) -> Char {
@@ -19,7 +21,7 @@ table limb_key(limb: Limb) -> Char {
   :right_foot => 'n'
 }
 
-type Dialog = help | new_wall | start_over | logbook(Listing)
+type Dialog = help | new_wall | start_over | logbook(Listing) | no_logbook(Trouble)
 
 // The panel, and the whole width of a wall at its smallest, need this much room.
 const min_columns = 80
@@ -32,7 +34,7 @@ const look_step = 200.0
 // key.
 pub type App {
   attempt: Attempt,
-  book: Logbook,
+  keeper: Keeper,
   motion: Motion,
   is_new_best: Bool = false,
   notice: Text = "",
@@ -40,16 +42,13 @@ pub type App {
   dialog: Dialog? = none,
 }
 
-pub fn App.new(take route: Route) -> App {
-  attempt = Attempt.new(route, 1)
-  App { motion: Motion.leaving(attempt.game), attempt, book: Logbook.new() }
+pub fn App.new(take keeper: Keeper, route: Route) -> App {
+  attempt = keeper.attempt_on(route)
+  App { motion: Motion.leaving(attempt.game), attempt, keeper }
 }
 
 fn App.open(edit self, wall: WallId) {
-  @attempt = @book.attempt_on(setter.set_route(wall.seed, wall.grade))
-    else panic("only real attempts are logged")
-  @motion = Motion.leaving(@game())
-  @dialog = none
+  self = App.new(@keeper, setter.set_route(wall.seed, wall.grade))
 }
 
 pub fn App.game(self) -> read Game { @attempt.game }
@@ -77,6 +76,7 @@ fn play(edit app: App, screen_rows: Int) {
     :new_wall => new_wall_dialog(edit app)
     :start_over => start_over_dialog(edit app)
     :logbook(_) => logbook_dialog(edit app)
+    :no_logbook(trouble) => no_logbook_dialog(edit app, trouble)
   }
 }
 
@@ -137,6 +137,13 @@ fn logbook_dialog(edit app: App) {
   })
 }
 
+fn no_logbook_dialog(edit app: App, trouble: Trouble) {
+  ui.dialog("no logbook", "Logbook (Esc closes this)", width: :fixed(40), () => {
+    panel.not_logged(trouble)
+    if is_dismissed() { app.dialog = none }
+  })
+}
+
 fn is_dismissed() -> Bool { ui.is_pressed(:escape) or ui.is_pressed(:char('q')) }
 
 fn handle_keys(edit app: App) {
@@ -161,7 +168,7 @@ fn handle_keys(edit app: App) {
     if app.attempt.is_unfinished() { app.dialog = :start_over } else { app.start_over() }
   }
 
-  if ui.is_pressed(:char('l')) { app.dialog = :logbook(Listing.new(app.book)) }
+  if ui.is_pressed(:char('l')) { app.show_logbook() }
   if ui.is_pressed(:char('?')) { app.dialog = :help }
   if ui.is_pressed(:char('w')) { app.dialog = :new_wall }
   if ui.is_pressed(:char('q')) { ui.quit() }
@@ -173,8 +180,20 @@ fn is_enter_pressed() -> Bool {
 }
 
 fn App.standing(self) -> panel.Standing {
-  unbeaten = if @is_new_best { none } else { @book.best(WallId.of(@game().route)) }
-  panel.Standing { attempt: @attempt.number, style: @attempt.style, unbeaten }
+  match @keeper {
+    :logging(book, _) => {
+      unbeaten = if @is_new_best { none } else { book.best(WallId.of(@game().route)) }
+      :logged(@attempt.number, @attempt.style, unbeaten)
+    }
+    :not_logging(trouble) => :not_logged(trouble)
+  }
+}
+
+fn App.show_logbook(edit self) {
+  @dialog = match @keeper {
+    :logging(book, _) => :logbook(Listing.new(book))
+    :not_logging(trouble) => :no_logbook(trouble)
+  }
 }
 
 fn App.commit(edit self) {
@@ -192,7 +211,7 @@ fn App.rewind(edit self) {
 }
 
 fn App.start_over(edit self) {
-  if @attempt.is_unfinished() { @book.drop_unfinished(WallId.of(@game().route)) }
+  if @attempt.is_unfinished() { @keeper.drop_unfinished(WallId.of(@game().route)) }
   @attempt.start_over()
   @motion = Motion.leaving(@game())
 }
@@ -206,4 +225,6 @@ fn App.ask_for_hint(edit self) {
   @record()
 }
 
-fn App.record(edit self) { @is_new_best = @book.record(@attempt) }
+// A key's handler runs before the next frame is painted, so the screen never gets ahead of the
+// save.
+fn App.record(edit self) { @is_new_best = @keeper.record(@attempt) }

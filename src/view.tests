@@ -1,13 +1,17 @@
 // These tests play as a person does, by typing keys and reading the screen.
 import random
+import system { FakeDisk }
 import extra/tui { Frame, Run }
 import ./ascent
 import ./climb
 import ./fixtures
 import ./holds
+import ./logbook { Logbook }
 import ./pose { Pose }
 import ./screens { Picture, logbook_rows }
 import ./setter { Grade }
+
+with Fs, Disk, FileInfo, FileControl = FakeDisk.new()
 
 const page_up = "\x1b[5~"
 const page_down = "\x1b[6~"
@@ -17,7 +21,10 @@ type Player { app: App, session: ui.Session }
 fn Player.new(seed: Int, grade: Grade) -> Player { Player.on(setter.set_route(seed, grade)) }
 
 fn Player.on(route: Route) -> Player {
-  Player { app: App.new(route), session: ui.Session.new((min_columns, min_rows)) }
+  Player {
+    app: App.new(:logging(Logbook.new(), "."), route),
+    session: ui.Session.new((min_columns, min_rows)),
+  }
 }
 
 // Returns the text on the screen after these keys, once the figure has stopped moving.
@@ -522,7 +529,7 @@ test "an empty logbook has no rows, and no key moves the climber behind it" {
 
 // Goes to a short wall with this seed and grade, and types the keys there.
 fn Player.visit(edit self, seed: Int, grade: Grade, keys: Str) {
-  @app.attempt = @app.book.attempt_on(fixtures.short_route(seed, grade)) else panic("it's sound")
+  @app.attempt = @app.keeper.attempt_on(fixtures.short_route(seed, grade))
   @press(keys)
 }
 
@@ -551,7 +558,7 @@ test "arrows and page keys go through the logbook, and Enter opens that wall" {
   for seed in 1..=50 {
     var attempt = Attempt.new(fixtures.short_route(seed), 1)
     _ = attempt.take_hint()
-    _ = player.app.book.record(attempt)
+    _ = player.app.keeper.record(attempt)
   }
 
   (keys, seed) = each(
@@ -566,4 +573,32 @@ test "arrows and page keys go through the logbook, and Enter opens that wall" {
   expect rows.has("easy {seed} 1 2 project unfinished")
   screen = player.press(each("\r", "\n"))
   expect screen.contains("Wall {seed}, easy") and screen.contains("Attempt 1, AIDED")
+}
+
+test "after a save fails, the player climbs on and nothing more is written" {
+  run_as_written()
+  var player = Player.on(fixtures.short_route())
+  player.make_moves("f")
+  saved = copy Fs.files
+  Fs.free_bytes = 0
+  top = player.make_moves("j")
+  expect top.contains("TOPPED OUT") and top.contains("Not logged: can't write logbook")
+  expect not ["Attempt", "ONSIGHT", "New best", "Best"].any(word => top.contains(word))
+
+  Fs.free_bytes = 1_000_000
+  expect player.press("sh\rus\rf\r").contains("Not logged: can't write logbook")
+  expect screens.dialog_rows(player.press("l")) == ["Not logged: can't write logbook"]
+  expect player.press("\x1bw1r\r").contains("1 move,") and Fs.files == saved
+}
+
+test "a saved attempt whose moves break the rules is damage" {
+  run_as_written()
+
+  // This reaches for a hold that the real wall of that name doesn't have.
+  var player = Player.on(fixtures.short_route(1, :easy))
+  player.make_moves("f")
+  saved = copy Fs.files
+  screen = player.press("l\r")
+  expect screen.contains("Not logged: logbook is damaged") and screen.contains("0 moves")
+  expect shown_grips(player.make_moves("f")) == [96, 97] and Fs.files == saved
 }
