@@ -46,7 +46,7 @@ fn first_wall(options: Options, log: Keeper) -> WallId {
   WallId { grade: options.grade else :easy, seed: options.seed else setter.random_seed() }
 }
 
-fn main() -> u8 {
+pub fn main() -> u8 {
   options = cli.read<Options>("one-hold") catch e { return cli.report(e) }
   (log, _lock) = keeper.open()
   wall = first_wall(options, log)

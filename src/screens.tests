@@ -152,3 +152,8 @@ pub fn logbook_rows(screen: Str) -> List<Text> {
     row.starts_with("Walls topped") or Grade.from_name(row.cut(' ').0) is not none
   })
 }
+
+// The grip that each bar says will be left, which is the last number on its line.
+pub fn shown_grips(screen: Str) -> List<Int> {
+  [5, 7].map(row => screen.lines()[row].words().last()?.to_int() else panic("no grip in {screen}"))
+}

@@ -8,7 +8,7 @@ import ./fixtures
 import ./holds
 import ./logbook { Logbook }
 import ./pose { Pose }
-import ./screens { Picture, logbook_rows }
+import ./screens { Picture, logbook_rows, shown_grips }
 import ./setter { Grade }
 
 with Fs, Disk, FileInfo, FileControl = FakeDisk.new()
@@ -94,11 +94,6 @@ test "a route can be climbed with the keys" {
   }
 
   expect player.press("").contains("TOPPED OUT")
-}
-
-// The grip that each bar says will be left, which is the last number on its line.
-fn shown_grips(screen: Str) -> List<Int> {
-  [5, 7].map(row => screen.lines()[row].words().last()?.to_int() else panic("no grip in {screen}"))
 }
 
 // The row with the attempt's style, which a rewind doesn't bring back.

@@ -1,0 +1,198 @@
+// These tests run the real main on a simulated machine, where it's quit, killed and started again.
+import extra/tui
+import server/scenarios { HostProcess }
+import ./main
+import ./screens
+
+const line = "v n f j v n j v f n j vv n f v n j f"
+const easy_1 = "-g easy -s 1"
+const nothing_topped = "Walls topped: 0 Hardest clean: none"
+
+// One running copy, on the smallest terminal.
+type Evening { process: HostProcess }
+
+fn Evening.start(options: Str = easy_1) -> Evening {
+  process = scenarios.start_command(options, has_terminal: true)
+  process.resize(80, 21)
+  scenarios.wait(1s)
+  Evening { process }
+}
+
+fn Evening.screen(self) -> Text {
+  var pane = tui.Pane.new(80, 21, 0)
+  _ = pane.push(@process.terminal_output().bytes)
+  pane.frame(0).text()
+}
+
+// Types the keys, and expects the screen then to show each of the texts.
+fn Evening.press(self, keys: Str, texts: [Str] = []) -> ignorable Text {
+  @process.type_text(keys)
+  scenarios.wait(1s)
+  screen = @screen()
+  for text in texts { expect screen.contains(text) }
+  screen
+}
+
+fn Evening.climb(self, groups: Str, texts: [Str] = []) -> ignorable Text {
+  @press(groups.replace(" ", "\r") + "\r", texts)
+}
+
+fn Evening.grips(self) -> List<Int> { screens.shown_grips(@screen()) }
+
+fn Evening.logbook(self) -> List<Text> {
+  rows = screens.logbook_rows(@press("l"))
+  @press("\x1b")
+  rows
+}
+
+fn Evening.quit(self) {
+  @process.type_text("q")
+  expect @process.wait_for_exit(1s) == 0
+}
+
+fn saved_files() -> Map<Text, List<u8>> {
+  scenarios.main_host().edit_disk((edit disk) => copy disk.files)
+}
+
+const home: List<Str> = ["HOME=/me"]
+
+test "an ONSIGHT isn't beaten by a shorter REDPOINT" with scenarios {
+  scenarios.run(main.main, autostart: false, settings: home, () => {
+    run = Evening.start()
+    run.press("usf\x1b")
+    expect run.logbook() == [nothing_topped]
+    run.climb("r {line}", ["TOPPED OUT! ONSIGHT", "You took 19 moves", "New best"])
+    run.press("s", [" 0 moves"])
+    top = run.climb(line, ["Attempt 2,", "TOPPED OUT! REDPOINT", "You took 18 moves"])
+    expect not top.contains("New best") and top.contains("Best: ONSIGHT in 19")
+    expect run.grips() == [17, 42]
+    expect run.logbook() == ["Walls topped: 1 Hardest clean: easy", "easy 1 2 22 ONSIGHT in 19"]
+    expect saved_files().keys() == ["/me/.local/share/one-hold/easy_1.wall"]
+  })
+}
+
+test "better style is a new best, and so are fewer moves, but a tie isn't" with scenarios {
+  scenarios.run(main.main, autostart: false, settings: home, () => {
+    run = Evening.start()
+    run.press("h\x1b")
+    run.climb(line, ["TOPPED OUT! AIDED", "You took 18 moves"])
+    expect run.logbook() == ["Walls topped: 1 Hardest clean: none", "easy 1 1 22 AIDED in 18"]
+    run.climb("sr {line}", ["TOPPED OUT! REDPOINT", "You took 19 moves", "New best"])
+    run.climb("s{line}", ["TOPPED OUT! REDPOINT", "You took 18 moves", "New best"])
+    expect not run.climb("s{line}", ["TOPPED OUT!", "Attempt 4,"]).contains("New best")
+  })
+}
+
+test "a fall outlasts a kill or Ctrl-C, with every move to rewind" with scenarios {
+  is_killed = each(true, false)
+  scenarios.run(main.main, autostart: false, settings: home, () => {
+    first = Evening.start()
+    fall = first.climb("f vvv", ["Your right foot slipped"])
+    if is_killed { first.process.signal(:kill) } else { first.press("\x03") }
+    run = Evening.start("")
+    expect run.press("", ["Wall 1, easy", "Attempt 1, DOGGED"]) == fall
+    run.press("u", [" 1 move,"])
+    expect run.grips() == [96, 97]
+    run.press("u", [" 0 moves", "Attempt 1, DOGGED"])
+    run.climb(line)
+    expect run.logbook()[1..] == ["easy 1 1 22 DOGGED in 18"]
+  })
+}
+
+test "an attempt waits until I agree to start over" with scenarios {
+  scenarios.run(main.main, autostart: false, settings: home, () => {
+    first = Evening.start()
+    first.climb("f")
+    left = first.press("s\x1b", [" 1 move,", "Attempt 1, ONSIGHT"])
+    first.quit()
+    run = Evening.start()
+    expect run.screen() == left and run.grips() == [96, 97]
+    ground = run.press("s\r", [" 0 moves", "Attempt 2, REDPOINT"])
+    expect run.grips() == [100, 100] and run.logbook() == [nothing_topped, "easy 1 1 22 project"]
+    run.process.signal(:kill)
+    expect Evening.start().screen() == ground
+  })
+}
+
+test "a rewind from the top reopens the attempt, and its ascent stays logged" with scenarios {
+  scenarios.run(main.main, autostart: false, settings: home, () => {
+    first = Evening.start()
+    first.climb(line, ["TOPPED OUT! ONSIGHT"])
+    first.press("u", ["17 moves", "Attempt 1, DOGGED"])
+    expect first.logbook()[1..] == ["easy 1 1 22 ONSIGHT in 18 unfinished"]
+    expect not first.climb("f", ["TOPPED OUT! DOGGED"]).contains("New best")
+    first.quit()
+    run = Evening.start()
+    run.press("", [" 0 moves", "Attempt 2, REDPOINT"])
+    expect run.logbook()[1..] == ["easy 1 1 22 ONSIGHT in 18"]
+  })
+}
+
+test "each wall keeps its own attempt, and only playing changes their order" with scenarios {
+  set_time_limit(120s)
+  scenarios.run(main.main, autostart: false, settings: home, () => {
+    first = Evening.start()
+    first.climb("f")
+    first.quit()
+    run = Evening.start("-g hard -s 1")
+    run.press("", ["Attempt 1, ONSIGHT"])
+    run.climb("f")
+    expect run.grips() == [98, 97]
+    [_, hard, easy] = run.logbook() else panic("two walls were played")
+    expect hard.starts_with("hard 1 1 ") and hard.ends_with(" project unfinished")
+    expect easy == "easy 1 1 22 project unfinished"
+    run.press("l\x1b[B\r", ["Wall 1, easy", " 1 move,", "Attempt 1, ONSIGHT"])
+    expect run.grips() == [96, 97] and run.logbook()[1..] == [hard, easy]
+    run.press("u")
+    expect run.logbook()[1..] == [easy, hard]
+  })
+}
+
+test "a logbook that's in use or damaged is left untouched, and I can still climb" with scenarios {
+  set_time_limit(120s)
+  scenarios.run(main.main, autostart: false, settings: home, () => {
+    first = Evening.start()
+    first.climb("f")
+    second = Evening.start("-g hard -s 1")
+    second.press("", ["Not logged: logbook is in use"])
+    expect not second.climb("f").contains("Attempt") and second.grips() == [98, 97]
+    first.climb("r", ["Attempt 1, ONSIGHT"])
+    first.quit()
+    second.climb("r", ["Not logged"])
+    second.quit()
+    third = Evening.start()
+    expect third.logbook() == [nothing_topped, "easy 1 1 22 project unfinished"]
+    third.quit()
+
+    for path in saved_files().keys() { scenarios.write_file(path, "junk") }
+    junk = saved_files()
+    run = Evening.start()
+    run.press("", ["Not logged: logbook is damaged"])
+    run.climb(line, ["TOPPED OUT!"])
+    run.quit()
+    expect saved_files() == junk
+  })
+}
+
+test "the longest seed can be read in full at 80 by 21" with scenarios {
+  scenarios.run(main.main, autostart: false, settings: home, () => {
+    run = Evening.start("-g moderate -s -9223372036854775808")
+    run.climb("r")
+    expect run.logbook()[1..] == ["moderate -9223372036854775808 1 24 project unfinished"]
+  })
+}
+
+// A random seed is never negative.
+test "a wall is random unless there are no options and the last one is unfinished" with scenarios {
+  (last_keys, options) = each(("r\r", "-g easy"), ("r\rs\r", ""), ("h\r".repeat(40), ""))
+  scenarios.run(main.main, autostart: false, settings: home, () => {
+    for (wall, keys) in [("-s -1", "r\r"), ("-s -2", last_keys)] {
+      earlier = Evening.start(wall)
+      earlier.press(keys)
+      earlier.quit()
+    }
+
+    screen = Evening.start(options).press("", [", easy", " 0 moves", "Attempt 1, ONSIGHT"])
+    expect not screen.contains("Wall -")
+  })
+}
