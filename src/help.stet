@@ -1,6 +1,7 @@
-// The line of keys under the wall, and the page that explains the game.
+// The line of keys under the wall, and the two pages that explain the game.
 import extra/term_ui as ui
 import extra/tui { Run, Style }
+import ./ascent
 import ./game { Verdict }
 import ./holds { Kind }
 import ./scene
@@ -29,8 +30,8 @@ const key_rows: List<List<(Str, Str)>> = [
   [("PgUp PgDn", "look up or down the wall"), ("h w q", "hint, new wall, quit")],
 ]
 
-// The page has 19 rows of text, and the dialog's border takes two more. On a terminal with this
-// many rows, there's also room for a gap between its four parts.
+// The first page has 19 rows of text, and the dialog's border takes two more. On a terminal with
+// this many rows, there's also room for a gap between its four parts.
 pub const rows_with_gaps = 24
 
 pub fn key_line() {
@@ -43,7 +44,7 @@ pub fn key_line() {
   )
 }
 
-pub fn page() {
+pub fn climbing_page() {
   ui.text(
     "Get both hands to the ★. Every move costs grip, and a hand with none lets go. "
       + "Small holds, poor footing and leaning out past your feet all cost more, "
@@ -69,6 +70,29 @@ pub fn page() {
   ui.column(() => {
     for keys in key_rows { key_row(keys) }
   })
+}
+
+pub fn logbook_page() {
+  ui.text(
+    "An attempt begins with its first move, fall or hint. It's saved as you play, and waits for "
+      + "you on its wall. Previews are free, but rewinding never restores your style."
+  )
+  ui.column(() => {
+    for style in ascent.Style.all { entry(style.title, bold, style_meaning(style)) }
+    entry("best", bold, "a style that's higher in this list wins, then fewer moves")
+  })
+
+  ui.column(() => {
+    entry("s", bold, "start over from the ground, as a new attempt")
+    entry("l", bold, "logbook: arrows, PgUp and PgDn choose; Enter opens a wall")
+  })
+}
+
+table style_meaning(style: ascent.Style) -> Str {
+  :onsight  => "a wall's first attempt, with no fall, rewind or hint"
+  :redpoint => "a later attempt, with none of those"
+  :dogged   => "a fall or a rewind, but no hint"
+  :aided    => "any hint, even one that you don't follow"
 }
 
 fn verdict_row(word: Str, example: Verdict, meaning: Str) {

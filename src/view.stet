@@ -21,7 +21,12 @@ table limb_key(limb: Limb) -> Char {
   :right_foot => 'n'
 }
 
-type Dialog = help | new_wall | start_over | logbook(Listing) | no_logbook(Trouble)
+type Dialog =
+  | help(is_first_page: Bool)
+  | new_wall
+  | start_over
+  | logbook(Listing)
+  | no_logbook(Trouble)
 
 // The panel, and the whole width of a wall at its smallest, need this much room.
 const min_columns = 80
@@ -72,7 +77,7 @@ fn play(edit app: App, screen_rows: Int) {
 
   handle_keys(edit app)
   match app.dialog else return {
-    :help => help_dialog(edit app, screen_rows)
+    :help(is_first_page) => help_dialog(edit app, is_first_page, screen_rows)
     :new_wall => new_wall_dialog(edit app)
     :start_over => start_over_dialog(edit app)
     :logbook(_) => logbook_dialog(edit app)
@@ -90,10 +95,18 @@ fn show_wall(edit app: App, columns: Int, rows: Int) {
   ui.canvas((edit frame) => scene.draw(edit frame, app.game(), figure, app.looking_at))
 }
 
-fn help_dialog(edit app: App, screen_rows: Int) {
+fn help_dialog(edit app: App, is_first_page: Bool, screen_rows: Int) {
   gap = if screen_rows >= help.rows_with_gaps { 1 } else { 0 }
-  ui.dialog("help", "How to climb (Esc closes this)", width: :fixed(76), gap: gap, () => {
-    help.page()
+  title = if is_first_page {
+    "How to climb (→ for styles and the logbook, Esc closes this)"
+  } else {
+    "Styles and the logbook (← for how to climb, Esc closes this)"
+  }
+
+  ui.dialog("help", title, width: :fixed(76), gap: gap, () => {
+    if is_first_page { help.climbing_page() } else { help.logbook_page() }
+    if ui.is_pressed(:right) or ui.is_pressed(:down) { app.dialog = :help(false) }
+    if ui.is_pressed(:left) or ui.is_pressed(:up) { app.dialog = :help(true) }
     if is_dismissed() or is_enter_pressed() or ui.is_pressed(:char('?')) { app.dialog = none }
   })
 }
@@ -169,7 +182,7 @@ fn handle_keys(edit app: App) {
   }
 
   if ui.is_pressed(:char('l')) { app.show_logbook() }
-  if ui.is_pressed(:char('?')) { app.dialog = :help }
+  if ui.is_pressed(:char('?')) { app.dialog = :help(true) }
   if ui.is_pressed(:char('w')) { app.dialog = :new_wall }
   if ui.is_pressed(:char('q')) { ui.quit() }
 }

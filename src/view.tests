@@ -185,7 +185,7 @@ const help_words: List<Text> = [
   "h w q hint, new wall, quit",
 ]
 
-test "all of the help can be read at once, on any terminal that's big enough to play on" {
+test "each page of the help can be read at once, on any terminal that's big enough to play on" {
   var player = Player.on(fixtures.short_route())
   player.session.resize((each(80, 81, 200), each(21..=26)))
   page = player.press("?")
@@ -197,6 +197,14 @@ test "all of the help can be read at once, on any terminal that's big enough to 
   }
 
   expect page.contains("Esc closes this") and not page.contains("…")
+
+  second = player.press("\x1b[C")
+  rows = screens.dialog_rows(second)
+  for term in ["ONSIGHT", "REDPOINT", "DOGGED", "AIDED", "s start over", "l logbook"] {
+    expect rows.any(row => row.starts_with(term))
+  }
+
+  expect not second.contains("…") and player.press("\x1b[D") == page
 }
 
 test "a new wall is only set once a grade is chosen" {
