@@ -177,7 +177,8 @@ test "a logbook that's in use or damaged is left untouched, and I can still clim
 test "the longest seed can be read in full at 80 by 21" with scenarios {
   scenarios.run(main.main, autostart: false, settings: home, () => {
     run = Evening.start("-g moderate -s -9223372036854775808")
-    run.climb("r")
+    screen = run.climb("r", ["Wall -9223372036854775808,", "moderate", "Attempt 1, ONSIGHT"])
+    expect not screen.contains("…")
     expect run.logbook()[1..] == ["moderate -9223372036854775808 1 24 project unfinished"]
   })
 }

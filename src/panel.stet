@@ -38,9 +38,12 @@ pub fn show(game: Game, standing: Standing, notice: Str) {
       attempt_row(standing)
       hand(:left_hand, stance.holds.left_hand, game.climber.grip.left, cost.left)
       hand(:right_hand, stance.holds.right_hand, game.climber.grip.right, cost.right)
+
+      // There's no row to spare on the smallest terminal, so a name that wraps takes this gap.
+      if wall_name(game).size <= width { ui.label(" ") }
+      balance(stance)
     })
 
-    ui.column(() => balance(stance))
     ui.column(() => {
       status(game, standing, preview)
       if not notice.is_empty() { ui.label(notice, style: Style { color: :cyan }) }
@@ -48,9 +51,11 @@ pub fn show(game: Game, standing: Standing, notice: Str) {
   })
 }
 
+fn wall_name(game: Game) -> Text { "Wall {game.route.seed}, {game.route.grade.name}" }
+
 fn heading(game: Game) {
   ui.label("One Hold at a Time", style: bold)
-  ui.label("Wall {game.route.seed}, {game.route.grade.name}", style: dim)
+  ui.text(wall_name(game), style: dim)
   holds = game.climber.stance.holds
   reached = max(holds.left_hand.at.y, holds.right_hand.at.y)
   ui.label(
