@@ -144,3 +144,11 @@ table earned_style(is_first: Bool, had_setback: Bool, had_hint: Bool) -> Style {
   _     | true  | false => :dogged
   _     | _     | true  => :aided
 }
+
+// A climb that's resumed is exactly as it was left, apart from any preview.
+pub proof fn resuming_restores_the_climb(left: Attempt) {
+  claim if left.progress() is some(progress)
+      and Attempt.resume(left.game.route, left.number, progress) returns some(back) {
+    back.number == left.number and back.style == left.style and back.game.moves == left.game.moves
+  }
+}

@@ -317,3 +317,20 @@ fn every_route_can_be_won(route: Route) -> Bool {
 
   game.is_won()
 }
+
+// The route and the moves decide the holds, the grip, any fall and all that there is to rewind.
+pub proof fn moves_decide_the_game(one: Game, other: Game) {
+  require identical(one.route, other.route) and one.moves == other.moves
+  claim one.climber == other.climber and one.past == other.past and one.mishap == other.mishap
+
+  places_agree(one, other, min(one.past.size, other.past.size))
+}
+
+proof fn places_agree(one: Game, other: Game, count: Int) {
+  require identical(one.route, other.route) and one.moves == other.moves
+  require 0 <= count <= one.past.size and count <= other.past.size
+  claim every at in 0..count { one.past[at] == other.past[at] }
+  claim (one.past.get(count) else one.climber) == (other.past.get(count) else other.climber)
+
+  if count > 0 { places_agree(one, other, count - 1) }
+}
