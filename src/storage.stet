@@ -66,10 +66,10 @@ pub fn save(folder: Path, entry: Entry) {
   }
 }
 
-fn file_name(wall: WallId) -> Text { "{wall.grade.name}_{wall.seed}{extension}" }
+pub fn file_name(wall: WallId) -> Text { "{wall.grade.name}_{wall.seed}{extension}" }
 
 // A checksum comes first, since a changed byte could otherwise pass for a better ascent.
-fn encode(entry: Entry) -> List<u8> {
+pub fn encode(entry: Entry) -> List<u8> {
   body = bytes.encode(entry)
   concat([crc.crc32(0, body).be_bytes(), body])
 }
