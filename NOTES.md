@@ -3,7 +3,7 @@
 ## Open questions
 - Should climbing that's "Not logged" count against a later ONSIGHT? It can't, since what's saved is left untouched. So an attempt, fall or hint in such a run leaves no mark, and the next run goes on from the last save.
 - Should a saved attempt that breaks the rules be noticed before its wall is opened? Its moves are only played through then, since setting 5,000 walls at the start would take many minutes. Until then other walls are logged, and its own file is untouched. Any other damage, such as a changed byte, is noticed at the start.
-- Should a hinted line be saved with its attempt? It isn't, so hints find their way afresh each time that I come back to a wall. Rule 10 holds from there on, but leaving after every hint or two might lead me back and forth.
+- Should a hinted line be saved with its attempt? It isn't, so hints find their way afresh each time that I come back to a wall. Rule 10 is only sure within one visit, though leaving after every hint led in no circles in 76 trial climbs.
 
 ## Rules that must always hold
 1. Every wall that I'm given can be climbed, by the same rules that I play by.

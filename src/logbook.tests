@@ -101,3 +101,28 @@ test "an attempt that no player could have left isn't resumed" {
 
   expect Attempt.resume(route, number, progress) is none
 }
+
+test "hints lead to the top, even if I leave the wall after each one" {
+  set_time_limit(120s)
+  route = setter.set_route(each(1..=2), :moderate)
+  var rng = random.new(each(0..4)), book = Logbook.new()
+  var attempt = book.visit(route)
+  for _ in 0..6 {
+    attempt.pick(Limb.all[rng.below(4)])
+    attempt.commit()
+  }
+
+  var hinted_from = List<climb.Climber>()
+  while attempt.take_hint() is some(hint) {
+    if hint is :make(_) {
+      expect not hinted_from.has(attempt.game.climber)
+      hinted_from.push(attempt.game.climber)
+      attempt.commit()
+    } else {
+      attempt.rewind()
+    }
+
+    _ = book.record(attempt)
+    if not attempt.game.is_won() { attempt = book.visit(route) }
+  }
+}
