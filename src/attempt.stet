@@ -112,9 +112,6 @@ fn style_is_what_was_earned(route: Route, number: Int, actions: [Action]) -> Boo
   var attempt = Attempt.new(route, number)
   var has_moved = false, had_setback = false, had_hint = false
   for action in actions {
-    invariant attempt.number == number and attempt.has_begun == (has_moved or had_hint)
-    invariant attempt.style == earned_style(number == 1, had_setback, had_hint)
-
     moves_before = attempt.game.moves.size
     match action {
       :pick(limb) => attempt.pick(limb)

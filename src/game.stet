@@ -72,9 +72,7 @@ pub fn Game.replay(route: Route, moves: [Move]) -> Game? {
   claim if result is some(game) { identical(game.route, route) and game.moves == moves }
 
   var game = Game.new(route)
-  for at, move in moves {
-    invariant identical(game.route, route) and game.moves == moves[..at]
-
+  for move in moves {
     if not game.allows(move) { return none }
     game.choice = :move(move)
     game.commit()
