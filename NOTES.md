@@ -1,9 +1,7 @@
 # Notes
 
 ## Open questions
-- Should climbing that's "Not logged" count against a later ONSIGHT? It can't, since what's saved is left untouched. So an attempt, fall or hint in such a run leaves no mark, and the next run goes on from the last save.
-- Should a saved attempt that breaks the rules be noticed before its wall is opened? Its moves are only played through then, since setting 5,000 walls at the start would take many minutes. Until then other walls are logged, and its own file is untouched. Any other damage, such as a changed byte, is noticed at the start.
-- Should a hinted line be saved with its attempt? It isn't, so hints find their way afresh each time that I come back to a wall. Rule 10 is only sure within one visit, though leaving after every hint led in no circles in 76 trial climbs.
+- Should giving up a project forget its attempts too? It doesn't, since by rule 12 only my first attempt at a wall can be an ONSIGHT. The wall's file stays, and if I play there again, its count goes on from where it was.
 
 ## Rules that must always hold
 1. Every wall that I'm given can be climbed, by the same rules that I play by.
@@ -17,11 +15,13 @@
 9. A hint asks me to rewind only when there's no way up from here, and never further than I need.
 10. A move that's hinted as leading to the top does lead there, by the rules that I play by. From anywhere, following the hints reaches the top, and never goes round in circles.
 11. The line that quitting leaves gives me the very same wall.
-12. An ascent is never logged in a better style, or with fewer moves, than I earned. Only my first attempt at a wall can be an ONSIGHT.
+12. An ascent is never logged in a better style, or with fewer moves, than I earned. Only my first attempt at a wall can be an ONSIGHT, even if I've given that wall up since.
 13. A wall's best ascent never gets worse, and is never lost.
 14. A climb that I come back to is exactly as I left it.
 15. Unless the panel says "Not logged", Ctrl-C or a kill loses nothing that the screen has shown. Once it does, I can still climb, and what's saved is left untouched.
 16. The program writes nowhere but in its `one-hold` folder.
+17. A project that I give up stays off the list, even after a kill, until I play that wall again.
+18. Giving up a project changes no other wall's row or climb.
 
 ## Other rules that a player would notice
 - The body places itself, as near the middle of its four holds as the limbs allow. The player only moves hands and feet.
@@ -43,6 +43,15 @@
 - At the top, `h` has no hint to give, so it changes nothing. A hint to rewind is a hint like any other.
 - Starting over isn't playing, so it doesn't move a wall's row.
 - A move that's only previewed isn't saved.
+- Hinted lines aren't saved, so hints find their way afresh each time that I come back to a wall.
+- A saved attempt's moves are checked when its wall is opened. Any other damage is noticed at the start.
+- A project is a listed wall that I haven't topped, and only a project can be given up. That drops its unfinished attempt, and puts me on the ground if I'm on that wall.
+- After I give up a project, the list stays open, with the row below chosen, or else the row above.
+- A move, a fall or a hint brings back a wall that I gave up. Opening it or previewing a move doesn't.
+- "Only a project can be given up." lasts until the next key, which does what it always does.
+- If giving up can't be saved, "Not logged" and its reason take the list's place, and the next run goes on from the last save.
+- With no options, the program resumes the list's first row if that's unfinished, and otherwise gives a random easy wall.
+- Climbing that's "Not logged" leaves no mark, so it doesn't count against a later ONSIGHT.
 - The logbook opens on its first row. Opening the wall that I'm on is like coming back to it, so from the top it puts me on the ground.
 - "Not logged" lasts until I quit. Meanwhile each wall opens at the ground, topping out names no style or best, and `l` gives the reason in place of the rows.
 - In the help, the logbook or a question, `q` only closes it.
