@@ -50,7 +50,7 @@ pub fn Keeper.attempt_on(edit self, route: Route) -> Attempt {
   Attempt.new(route, 1)
 }
 
-// The wall that was played last, if its attempt is unfinished.
+// The wall in the list's first row, if its attempt is unfinished.
 pub fn Keeper.waiting_wall(self) -> WallId? {
   :logging(book, _) = self else return none
   entries = book.latest_first()

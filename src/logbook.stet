@@ -9,7 +9,8 @@ pub data WallId { grade: Grade, seed: Int }
 pub fn WallId.of(route: Route) -> WallId { WallId { grade: route.grade, seed: route.seed } }
 
 // `attempts` counts those that have begun. `last_played` is higher for a wall that was played more
-// recently. It isn't a time, since a clock can go back.
+// recently. It isn't a time, since a clock can go back. A project that's given up keeps its entry,
+// or its next attempt would pass for a first one and could be an ONSIGHT.
 pub data Entry {
   wall: WallId,
   par: Size,
@@ -17,6 +18,7 @@ pub data Entry {
   best: Ascent?,
   unfinished: Progress?,
   last_played: Int,
+  is_given_up: Bool = false,
 }
 
 pub Entry is Bytes { is_saved = true }
@@ -86,6 +88,7 @@ pub fn Logbook.record(edit self, attempt: Attempt) -> Bool {
     best: if is_new_best { attempt.ascent() } else { @best(wall) },
     unfinished: attempt.progress(),
     last_played: @last_played,
+    is_given_up: false,
   })
 
   is_new_best
@@ -102,6 +105,14 @@ pub fn Logbook.drop_unfinished(edit self, wall: WallId) {
   @entries[wall] = Frozen.of(Entry { ..entry, unfinished: none })
 }
 
+// Takes a project off the list until it's played again.
+pub fn Logbook.give_up(edit self, wall: WallId) {
+  require @best(wall) is none
+
+  entry = @entries.get(wall) else return
+  @entries[wall] = Frozen.of(Entry { ..entry, unfinished: none, is_given_up: true })
+}
+
 // The attempt that a player who comes to this route is on: the unfinished one, or else the next.
 // Returns none if the unfinished one breaks the rules.
 pub fn Logbook.attempt_on(self, route: Route) -> Attempt? {
@@ -110,6 +121,7 @@ pub fn Logbook.attempt_on(self, route: Route) -> Attempt? {
   Attempt.resume(route, entry.attempts, progress)
 }
 
+// The walls that are listed, which are all but those given up.
 pub fn Logbook.latest_first(self) -> List<Frozen<Entry>> {
-  @entries.values().sorted_by(entry => -entry.last_played)
+  @entries.values().filter(entry => not entry.is_given_up).sorted_by(entry => -entry.last_played)
 }

@@ -36,9 +36,10 @@ test "random play on three walls matches a plain model, and each climb waits as 
 ) {
   routes = [short_route(0, :easy), short_route(1, :easy), short_route(0, :hard)]
   var rng = random.new(seed), book = Logbook.new(), models = List.filled(3, Model {})
-  var left = routes.map(route => book.visit(route))
+  var left = routes.map(route => book.visit(route)), listed = List<WallId>()
   for _ in 0..30 {
     at = rng.below(3)
+    wall = WallId.of(routes[at])
     edit model = models[at]
     var attempt = book.visit(routes[at])
     if left[at].game.is_won() {
@@ -51,15 +52,22 @@ test "random play on three walls matches a plain model, and each climb waits as 
     for _ in 0..rng.below(8) {
       before = attempt.game.moves.size
       var has_hint = false
-      match rng.below(12) {
+      match rng.below(13) {
         0 => {
-          if attempt.is_unfinished() { book.drop_unfinished(WallId.of(routes[at])) }
+          if attempt.is_unfinished() { book.drop_unfinished(wall) }
           attempt.start_over()
           model.end_attempt()
           continue
         }
         1 => has_hint = attempt.take_hint() is not none
         2 | 3 => attempt.rewind()
+        4 if model.ascents.is_empty() => {
+          book.give_up(wall)
+          attempt = book.visit(routes[at])
+          model.end_attempt()
+          listed.retain(other => other != wall)
+          continue
+        }
         else => {
           attempt.pick(Limb.all[rng.below(4)])
           attempt.commit()
@@ -68,6 +76,8 @@ test "random play on three walls matches a plain model, and each climb waits as 
 
       attempt.cancel()
       if not has_hint and attempt.game.moves.size == before { continue }
+      listed.retain(other => other != wall)
+      listed.insert(0, wall)
       model.has_begun = true
       if has_hint { model.had_hint = true }
       if attempt.game.moves.size < before or attempt.game.mishap is not none {
@@ -83,7 +93,8 @@ test "random play on three walls matches a plain model, and each climb waits as 
     }
 
     expect attempt.number == model.ended + 1 and attempt.style == model.style()
-    expect book.best(WallId.of(routes[at])) == model.best()
+    expect book.best(wall) == model.best()
+    expect book.latest_first().map(entry => entry.wall) == listed
     left[at] = attempt
   }
 }

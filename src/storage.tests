@@ -1,3 +1,4 @@
+import codec
 import system { FakeDisk, FakeEnv }
 import ./ascent { Ascent }
 import ./attempt { Progress }
@@ -39,7 +40,19 @@ test "the folder is under XDG_DATA_HOME, or else under HOME" {
 test "any entry is read back as it was saved" (drawn: Entry, attempts: u32, plays: u32) {
   entry = Entry { ..drawn, attempts: Int(attempts) + 1, last_played: Int(plays) + 1 }
   save_in_book(entry)
-  expect load("book").latest_first() == [Frozen.of(entry)]
+  book = load("book")
+  expect book.entry(entry.wall) == Frozen.of(entry)
+  expect book.latest_first() == if entry.is_given_up { [] } else { [Frozen.of(entry)] }
+}
+
+test "a file from before projects could be given up still opens, and its wall is listed" {
+  io.make_folders("book")
+  Fs.files[sample_file] = codec.from_hex(
+    "82d85836863814731b3e6d338ad98d04efe002181e8272d2e9ecc01fbf24"
+      + "07823407e6d262c02ad7c2851cc0277b82503bad42c0d1d5828badf8b20102c04c1e"
+  ) else panic("that's hex")
+
+  expect load("book").latest_first() == [Frozen.of(Entry { ..sample(), best: none })]
 }
 
 test "a file with any bit changed, or cut short anywhere, is damaged" {
