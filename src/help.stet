@@ -85,6 +85,7 @@ pub fn logbook_page() {
   ui.column(() => {
     entry("s", bold, "start over from the ground, as a new attempt")
     entry("l", bold, "logbook: arrows, PgUp and PgDn choose; Enter opens a wall")
+    entry("d", bold, "in the logbook, give up a project; its attempts still count")
   })
 }
 

@@ -35,6 +35,12 @@ pub fn Keeper.drop_unfinished(edit self, wall: WallId) {
   @save(wall)
 }
 
+pub fn Keeper.give_up(edit self, wall: WallId) {
+  :logging(book, _) = edit self else return
+  book.give_up(wall)
+  @save(wall)
+}
+
 fn Keeper.save(edit self, wall: WallId) {
   :logging(book, folder) = self else return
   entry = book.entry(wall) else panic("a wall is logged as soon as an attempt on it begins")

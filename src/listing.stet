@@ -4,26 +4,29 @@ import extra/tui { Style }
 import ./logbook { Entry, Logbook, WallId }
 import ./setter { Grade }
 
-// This is worked out once, when the list opens, so a key in it costs little however long it is.
+// This is only worked out when the list opens or loses a row, so moving through it costs little
+// however long it is.
 pub type Listing {
   rows: Frozen<List<Frozen<Entry>>>,
   topped: Int,
   hardest_clean: Grade?,
-  selected: Size = 0,
+  pub readonly selected: Size,
 }
 
-pub fn Listing.new(book: Logbook) -> Listing {
+// If `selected` is past the end, the last row is chosen.
+pub fn Listing.new(book: Logbook, selected: Size) -> Listing {
   rows = book.latest_first()
   clean = rows.filter(entry => entry.best is some(best) and best.style.is_clean)
   Listing {
     topped: rows.count(entry => entry.best is not none),
     hardest_clean: clean.map(entry => entry.wall.grade).max_by(grade => Int(grade)),
+    selected: min(selected, max(rows.size - 1, 0)),
     rows: Frozen.of(rows),
   }
 }
 
 // Returns none if there are no rows.
-pub fn Listing.selected_wall(self) -> WallId? { @rows.get(@selected)?.wall }
+pub fn Listing.selected_entry(self) -> Frozen<Entry>? { @rows.get(@selected) }
 
 // With the longest seed, these just fit in 80 columns.
 const columns: List<ui.TableColumn> = [
@@ -46,10 +49,14 @@ fn cells(entry: Entry) -> List<Text> {
   ]
 }
 
-pub fn Listing.show(edit self) {
+const keys = "↑ ↓ PgUp PgDn choose a wall   Enter opens it   d gives it up   Esc closes"
+
+// The notice has its row even when it's empty, so that it never scrolls the list.
+pub fn Listing.show(edit self, notice: Str) {
   ui.label("Walls topped: {@topped}    Hardest clean: {@hardest_clean?.name else "none"}")
+  ui.label(" ")
   if @rows.is_empty() {
-    ui.label("You haven't attempted a wall yet.")
+    ui.label("No walls to list.")
     ui.spacer()
   } else {
     @selected = ui.table_list("walls", columns, @rows.size, @selected, (row, column) => {
@@ -60,7 +67,6 @@ pub fn Listing.show(edit self) {
     if ui.is_pressed(:right) and @selected + 1 < @rows.size { @selected += 1 }
   }
 
-  ui.label("↑ ↓ PgUp PgDn choose a wall   Enter opens it   Esc closes this", style: Style {
-    dim: true,
-  })
+  ui.label(notice, style: Style { color: :cyan })
+  ui.label(keys, style: Style { dim: true })
 }

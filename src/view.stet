@@ -25,7 +25,7 @@ type Dialog =
   | help(is_first_page: Bool)
   | new_wall
   | start_over
-  | logbook(Listing)
+  | logbook(list: Listing, asking_about: WallId?)
   | no_logbook(Trouble)
 
 // The panel, and the whole width of a wall at its smallest, need this much room.
@@ -80,7 +80,7 @@ fn play(edit app: App, screen_rows: Int) {
     :help(is_first_page) => help_dialog(edit app, is_first_page, screen_rows)
     :new_wall => new_wall_dialog(edit app)
     :start_over => start_over_dialog(edit app)
-    :logbook(_) => logbook_dialog(edit app)
+    :logbook(_, _) => logbook_dialog(edit app)
     :no_logbook(trouble) => no_logbook_dialog(edit app, trouble)
   }
 }
@@ -140,13 +140,38 @@ fn start_over_dialog(edit app: App) {
 }
 
 fn logbook_dialog(edit app: App) {
-  ui.dialog("logbook", "Logbook", width: :fill, height: :fill, gap: 1, () => {
-    if edit app.dialog is some(:logbook(list)) {
-      list.show()
-      if is_enter_pressed() and list.selected_wall() is some(wall) { app.open(wall) }
+  ui.dialog("logbook", "Logbook", width: :fill, height: :fill, () => {
+    if edit app.dialog is some(:logbook(list, asking_about)) {
+      list.show(app.notice)
+      if ui.is_pressed(:char('d')) and list.selected_entry() is some(entry) {
+        if entry.best is none {
+          asking_about = entry.wall
+        } else {
+          app.notice = "Only a project can be given up."
+        }
+      }
+
+      if is_enter_pressed() and list.selected_entry() is some(entry) { app.open(entry.wall) }
     }
 
     if is_dismissed() { app.dialog = none }
+  })
+
+  // The list is still drawn under the question, or it would forget how far it was scrolled.
+  if app.dialog is some(:logbook(list, some(wall))) { give_up_dialog(edit app, list, wall) }
+}
+
+fn give_up_dialog(edit app: App, list: Listing, wall: WallId) {
+  ui.dialog("give up", "Give up {wall.grade.name} wall {wall.seed}?", width: :fixed(52), () => {
+    ui.text("This takes it off the logbook, and drops any unfinished attempt there.")
+    ui.label("Enter  give it up")
+    ui.label("Esc    keep it")
+    if is_enter_pressed() {
+      app.give_up(wall)
+      app.show_logbook(list.selected)
+    }
+
+    if is_dismissed() { app.dialog = :logbook(list, none) }
   })
 }
 
@@ -202,9 +227,9 @@ fn App.standing(self) -> panel.Standing {
   }
 }
 
-fn App.show_logbook(edit self) {
+fn App.show_logbook(edit self, selected: Size = 0) {
   @dialog = match @keeper {
-    :logging(book, _) => :logbook(Listing.new(book))
+    :logging(book, _) => :logbook(Listing.new(book, selected), none)
     :not_logging(trouble) => :no_logbook(trouble)
   }
 }
@@ -225,6 +250,15 @@ fn App.rewind(edit self) {
 
 fn App.start_over(edit self) {
   if @attempt.is_unfinished() { @keeper.drop_unfinished(WallId.of(@game().route)) }
+  @return_to_ground()
+}
+
+fn App.give_up(edit self, wall: WallId) {
+  @keeper.give_up(wall)
+  if wall == WallId.of(@game().route) { @return_to_ground() }
+}
+
+fn App.return_to_ground(edit self) {
   @attempt.start_over()
   @motion = Motion.leaving(@game())
 }

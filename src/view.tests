@@ -204,6 +204,7 @@ test "each page of the help can be read at once, on any terminal that's big enou
     expect rows.any(row => row.starts_with(term))
   }
 
+  expect rows.has("d in the logbook, give up a project; its attempts still count")
   expect not second.contains("…") and player.press("\x1b[D") == page
 }
 
@@ -556,7 +557,8 @@ test "the logbook has totals, and the walls that were played most recently come 
   ]
 }
 
-test "arrows and page keys go through the logbook, and Enter opens that wall" {
+// The rows are easy walls, from seed 50 down to seed 1.
+fn Player.with_fifty_projects() -> Player {
   var player = Player.on(fixtures.short_route())
   for seed in 1..=50 {
     var attempt = Attempt.new(fixtures.short_route(seed), 1)
@@ -564,6 +566,11 @@ test "arrows and page keys go through the logbook, and Enter opens that wall" {
     _ = player.app.keeper.record(attempt)
   }
 
+  player
+}
+
+test "arrows and page keys go through the logbook, and Enter opens that wall" {
+  var player = Player.with_fifty_projects()
   (keys, seed) = each(
     ("", 50),
     ("\x1b[B\x1b[B\x1b[A", 49),
@@ -604,4 +611,68 @@ test "a saved attempt whose moves break the rules is damage" {
   screen = player.press("l\r")
   expect screen.contains("Not logged: logbook is damaged") and screen.contains("0 moves")
   expect shown_grips(player.make_moves("f")) == [96, 97] and Fs.files == saved
+}
+
+test "d asks first, and Esc or q leaves the list as it was, however it was scrolled" {
+  var player = Player.with_fifty_projects()
+  saved = copy Fs.files
+  before = player.press("l" + page_down.repeat(5) + "\x1b[A".repeat(3))
+  question = player.press("d")
+  expect question.contains("Give up easy wall 4?")
+  expect player.press("\x1b[B\x1b[C{page_up}dhs ") == question
+  expect player.press(each("\x1b", "q")) == before and Fs.files == saved
+  expect player.press("\x1b[Bd").contains("Give up easy wall 3?")
+}
+
+test "giving up chooses the row below, or else the row above" {
+  var player = Player.with_fifty_projects()
+  (keys, gone, chosen) =
+    each(("", 50, 49), ("\x1b[B".repeat(30), 20, 19), (page_down.repeat(5), 1, 2))
+  rows = logbook_rows(player.press("l{keys}d" + each("\r", "\n")))
+  expect not rows.has("easy {gone} 1 2 project unfinished")
+  expect rows.has("easy {chosen} 1 2 project unfinished")
+  expect player.press("\r").contains("Wall {chosen}, easy")
+}
+
+test "giving up the wall that I'm on puts me on the ground, and only playing lists it again" {
+  var player = Player.new(1, :easy)
+  start = player.press("")
+  player.press(each("f\r", "f\rj", "f\ru", "h", "f\rvvv\r", "f\rs\r"))
+  empty = player.press("ld\r")
+  expect empty.contains("No walls to list.") and player.press("d") == empty
+  expect player.press("\x1b") == start.replace("Attempt 1, ONSIGHT", "Attempt 2, REDPOINT")
+  expect player.press("usf\x1bl") == empty
+  player.press("\x1b" + each("f\r", "h"))
+  expect logbook_rows(player.press("l"))[1..] == ["easy 1 2 22 project unfinished"]
+}
+
+test "giving up another wall leaves my climb as it was, even if its seed or grade is the same" {
+  var player = Player.on(fixtures.short_route())
+  (seed, grade) = each((1, Grade.hard), (2, Grade.easy))
+  player.visit(seed, grade, "f\r")
+  player.visit(1, :easy, "r\rf")
+  before = player.press("")
+  expect logbook_rows(player.press("l\x1b[Bd\r"))[1..] == ["easy 1 1 2 project unfinished"]
+  expect player.press("\x1b") == before
+}
+
+test "on a wall that I've topped, d only says so, until the next key" {
+  var player = Player.with_fifty_projects()
+  player.session.resize(each((80, 21), (200, 50)))
+  before = player.press("h\rh\rl")
+  saved = copy Fs.files
+  refusal = player.press("d")
+  expect refusal.contains("Only a project can be given up.") and refusal.count("Only") == 1
+  expect logbook_rows(refusal) == logbook_rows(before)
+  expect player.press("x") == before and Fs.files == saved
+}
+
+test "if giving up can't be saved, the list says so, and what's saved is left untouched" {
+  run_as_written()
+  var player = Player.with_fifty_projects()
+  saved = copy Fs.files
+  Fs.free_bytes = 0
+  expect screens.dialog_rows(player.press("ld\r")) == ["Not logged: can't write logbook"]
+  Fs.free_bytes = 1_000_000
+  expect player.press("d\r\x1bf\r").contains("1 move,") and Fs.files == saved
 }
