@@ -197,3 +197,122 @@ test "a wall is random unless there are no options and the last one is unfinishe
     expect not screen.contains("Wall -")
   })
 }
+
+const down = "\x1b[B"
+const easy_project = "easy 1 1 22 project unfinished"
+const moderate_project = "moderate 1 1 22 project unfinished"
+const hard_project = "hard 1 1 37 project unfinished"
+
+// Leaves the logbook open over moderate 1, with hard 1 chosen, above easy 1.
+fn Evening.with_two_projects() -> Evening {
+  for wall in [easy_1, "-g hard -s 1"] {
+    earlier = Evening.start(wall)
+    earlier.climb("f")
+    earlier.quit()
+  }
+
+  run = Evening.start("-g moderate -s 1")
+  expect run.rows_after("l") == [hard_project, easy_project]
+  run
+}
+
+fn Evening.rows_after(self, keys: Str) -> List<Text> { screens.logbook_rows(@press(keys))[1..] }
+
+test "a project is kept unless I agree, and d does nothing on the wall" with scenarios {
+  set_time_limit(120s)
+  scenarios.run(main.main, autostart: false, settings: home, () => {
+    run = Evening.with_two_projects()
+    for refusal in ["\x1b", "q"] {
+      run.press("d", ["Give up hard wall 1?"])
+      expect run.rows_after(refusal) == [hard_project, easy_project]
+    }
+
+    wall = run.press("\r", ["Wall 1, hard", " 1 move,"])
+    expect run.grips() == [98, 97] and run.press("d") == wall and run.press("\r") == wall
+  })
+}
+
+test "a project stays given up after a kill, and its next attempt is no ONSIGHT" with scenarios {
+  set_time_limit(120s)
+  scenarios.run(main.main, autostart: false, settings: home, () => {
+    first = Evening.with_two_projects()
+    expect first.rows_after("d\r") == [easy_project]
+    first.process.signal(:kill)
+    second = Evening.start("")
+    second.press("", ["Wall 1, easy", " 1 move,"])
+    expect second.grips() == [96, 97] and second.logbook()[1..] == [easy_project]
+    second.quit()
+
+    third = Evening.start("-g hard -s 1")
+    third.press("usf\x1b", [" 0 moves", "Attempt 2, REDPOINT"])
+    expect third.logbook()[1..] == [easy_project]
+    third.climb("f")
+    third.process.signal(:kill)
+    expect Evening.start().logbook()[1..] == ["hard 1 2 37 project unfinished", easy_project]
+  })
+}
+
+test "with every project given up, the list is empty and the next wall is random" with scenarios {
+  set_time_limit(120s)
+  scenarios.run(main.main, autostart: false, settings: home, () => {
+    run = Evening.with_two_projects()
+    expect run.rows_after("{down}d\r") == [hard_project]
+    empty = run.press("d\r", ["No walls to list."])
+    expect run.press("d") == empty
+    run.press("\x1b", ["Wall 1, moderate", " 0 moves"])
+    run.quit()
+    Evening.start("").press("", [", easy", " 0 moves", "Attempt 1, ONSIGHT"])
+  })
+}
+
+test "giving up a project leaves the other rows, and the climb that I'm on" with scenarios {
+  set_time_limit(120s)
+  scenarios.run(main.main, autostart: false, settings: home, () => {
+    run = Evening.with_two_projects()
+    run.press("\x1b")
+    left = run.climb("f", ["Wall 1, moderate", " 1 move,"])
+    expect run.rows_after("l") == [moderate_project, hard_project, easy_project]
+    expect run.rows_after("{down}d\r") == [moderate_project, easy_project]
+    run.press("d", ["Give up easy wall 1?"])
+    expect run.press("q\x1b") == left and run.grips() == [98, 97]
+  })
+}
+
+test "a wall that I've topped can't be given up, even with an unfinished attempt" with scenarios {
+  scenarios.run(main.main, autostart: false, settings: home, () => {
+    run = Evening.start()
+    run.climb("{line} sf")
+    refusal = run.press("ld", ["Only a project can be given up."])
+    rows: List<Text> = [
+      "Walls topped: 1 Hardest clean: easy",
+      "easy 1 2 22 ONSIGHT in 18 unfinished",
+    ]
+    expect not refusal.contains("Give up") and screens.logbook_rows(refusal) == rows
+    run.press("\r", ["Wall 1, easy", " 1 move,"])
+    expect run.logbook() == rows
+  })
+}
+
+test "the list's keys, and the question about the longest seed, fit at 80 by 21" with scenarios {
+  scenarios.run(main.main, autostart: false, settings: home, () => {
+    first = Evening.start("-g moderate -s -9223372036854775808")
+    first.climb("r")
+    first.quit()
+    run = Evening.start()
+    expect screens.dialog_rows(run.press("l")).last()
+      == "↑ ↓ PgUp PgDn choose a wall Enter opens it d gives it up Esc closes"
+    expect not run.press("d", ["Give up moderate wall -9223372036854775808?"]).contains("…")
+  })
+}
+
+test "a wall is random if the first row that's still listed isn't unfinished" with scenarios {
+  scenarios.run(main.main, autostart: false, settings: home, () => {
+    for (wall, keys) in [("-s -1", "r\r"), ("-s -2", "r\rs\r"), ("-s -3", "r\rld\rq")] {
+      earlier = Evening.start(wall)
+      earlier.press(keys)
+      earlier.quit()
+    }
+
+    expect not Evening.start("").press("", [", easy", " 0 moves"]).contains("Wall -")
+  })
+}
