@@ -38,6 +38,10 @@ spec fn keeps_every_best(before: Logbook, after: Logbook) -> Bool {
   }
 }
 
+spec fn only_changes(wall: WallId, before: Logbook, after: Logbook) -> Bool {
+  every other: WallId { other == wall or after.entry(other) == before.entry(other) }
+}
+
 pub fn Logbook.new(saved: [Entry] = []) -> Logbook {
   var book = Logbook {}
   for entry in saved {
@@ -54,10 +58,14 @@ pub fn Logbook.best(self, wall: WallId) -> Ascent? { (try @entries.get(wall)).be
 
 fn Logbook.attempts(self, wall: WallId) -> Int { @entries.get(wall)?.attempts else 0 }
 
+fn Logbook.is_given_up(self, wall: WallId) -> Bool { @entries.get(wall)?.is_given_up else false }
+
 // Call this after each move, fall, rewind or hint. Returns whether it logged a new best ascent.
 pub fn Logbook.record(edit self, attempt: Attempt) -> Bool {
   require attempt.has_begun
   claim @attempts(WallId.of(attempt.game.route)) == attempt.number
+  claim only_changes(WallId.of(attempt.game.route), old self, self)
+  claim not @is_given_up(WallId.of(attempt.game.route))
 
   // An ascent is a new best if it's the wall's first or beats its best.
   claim result
@@ -101,6 +109,8 @@ fn Logbook.is_new_best(self, wall: WallId, ascent: Ascent?) -> Bool {
 
 // Starting over isn't playing, so the wall keeps its place.
 pub fn Logbook.drop_unfinished(edit self, wall: WallId) {
+  claim only_changes(wall, old self, self) and @is_given_up(wall) == (old self).is_given_up(wall)
+
   entry = @entries.get(wall) else return
   @entries[wall] = Frozen.of(Entry { ..entry, unfinished: none })
 }
@@ -108,6 +118,11 @@ pub fn Logbook.drop_unfinished(edit self, wall: WallId) {
 // Takes a project off the list until it's played again.
 pub fn Logbook.give_up(edit self, wall: WallId) {
   require @best(wall) is none
+  claim if @entry(wall) is some(left) { left.is_given_up and left.unfinished is none }
+  claim only_changes(wall, old self, self)
+
+  // It can't win back an ONSIGHT.
+  claim @attempts(wall) == (old self).attempts(wall)
 
   entry = @entries.get(wall) else return
   @entries[wall] = Frozen.of(Entry { ..entry, unfinished: none, is_given_up: true })
@@ -116,6 +131,11 @@ pub fn Logbook.give_up(edit self, wall: WallId) {
 // The attempt that a player who comes to this route is on: the unfinished one, or else the next.
 // Returns none if the unfinished one breaks the rules.
 pub fn Logbook.attempt_on(self, route: Route) -> Attempt? {
+  // Once a wall has been attempted, a fresh attempt on it is never an ONSIGHT.
+  claim if result is some(fresh) and not fresh.has_begun and @attempts(WallId.of(route)) >= 1 {
+    fresh.style is not :onsight
+  }
+
   entry = @entries.get(WallId.of(route)) else return Attempt.new(route, 1)
   progress = entry.unfinished else return Attempt.new(route, entry.attempts + 1)
   Attempt.resume(route, entry.attempts, progress)
@@ -123,5 +143,8 @@ pub fn Logbook.attempt_on(self, route: Route) -> Attempt? {
 
 // The walls that are listed, which are all but those given up.
 pub fn Logbook.latest_first(self) -> List<Frozen<Entry>> {
+  claim every row in result { not row.is_given_up }
+  claim every _, kept in @entries { kept.is_given_up or result.has(kept) }
+
   @entries.values().filter(entry => not entry.is_given_up).sorted_by(entry => -entry.last_played)
 }
