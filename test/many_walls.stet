@@ -46,7 +46,9 @@ fn main() {
   press(terminal, edit screen, "", "Attempt 3, DOGGED", limit: 60s)
   press(terminal, edit screen, "f\r", "41 moves")
   press(terminal, edit screen, "l", "Walls topped: 0")
-  press(terminal, edit screen, "\x1b[F", " 5000 ")
+  press(terminal, edit screen, "d", "Give up easy wall 1?")
+  press(terminal, edit screen, "\rd", "Give up easy wall 2?")
+  press(terminal, edit screen, "q\x1b[F", " 5000 ")
   press(terminal, edit screen, "\r", "Wall 5000, easy")
   press(terminal, edit screen, "q", "To climb this wall again: --grade easy --seed 5000")
 
