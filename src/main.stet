@@ -11,7 +11,7 @@ import ./logbook { WallId }
 import ./setter { Grade }
 import ./view { App }
 
-// A turn-based climbing puzzle. With no options, it resumes your last climb if that's unfinished.
+// A turn-based climbing puzzle. With no options, it resumes the logbook's first row if unfinished.
 data Options {
   grade: Grade?,  // how hard the wall is (easy by default)
   seed: Int?,     // climb the wall with this number, and not a random one
