@@ -37,3 +37,33 @@ All but the hints were tried in the built program, on a pseudo-terminal.
 - **Kills:** 200 SIGKILLs at random times in a burst of saves left no damage and no stray file. SIGHUP, SIGINT, SIGQUIT and SIGTERM kept the climb, and closing the terminal ended the program. An attempt of 3,924 moves resumed in 0.13 s.
 - **Files:** cut short, linked, one logbook inside another, the folder removed while in use, a failing write, a second copy, and odd or missing `HOME` and `XDG_DATA_HOME`.
 - **Hints across visits,** which README.md calls only tested. A scratch caller followed them from 3,606 places reached by random moves, on 601 walls of all grades, and forgot the hinted lines after each move. None went round in a circle, and the slowest hint took 0.33 s.
+
+## 2027-01-06, again, at 6e05411
+This review looked where the one above didn't, and found one small bug, which loses nothing. No code has changed since that review, so its two bugs are still open.
+
+### Bug 3. Backspace doesn't rewind on a terminal that sends it as Ctrl-H
+Most terminals send byte 127 for Backspace, but some send byte 8, as terminfo says of `vt100`.
+
+1. With nothing saved, run `stty erase '^H'`, and start with `-g easy -s 1`.
+2. Climb `f vvv`, pressing Enter after each group. The right foot slips.
+3. Press Backspace, sent as byte 8. In tmux, that's `send-keys C-h`.
+
+**Right answer:** the fall is taken back, since README.md and the help both say that Backspace rewinds. The owner had the like mended for an Enter that arrives as a line feed.
+
+**What it did:** nothing, and the panel still said "YOU FELL". Byte 8 doesn't rewind a move with `TERM=vt100` either. `u` and byte 127 work.
+
+### For the owner to decide
+- **A suspended copy keeps the logbook.** After Ctrl-Z, a new copy says "Not logged: logbook is in use", and gives a random wall in place of the unfinished climb. That keeps to the rules, but neither README.md nor the help mentions Ctrl-Z, and a player may think that they quit.
+- **A link in place of one wall's file turns off the whole logbook,** even if it leads to a good file. The panel says "Not logged: can't read logbook". Like the stray file above, it isn't named.
+- **Par is cut off at 1,000 moves,** as in "1.6 of 5.0 m, 1,000 moves, par…". It isn't counted as a bug, since the highest par seen was 57.
+
+### What else was tried, with no bug found
+All but the hints from all over a wall were tried in the built program, on a pseudo-terminal or in tmux.
+- **A long logbook from before `d`.** A build of 5e55f48 logged 60 walls. Today's build then took 882 random steps in that list, against a model: arrows, page keys, Home, End, Tab, resizing, asking, giving up and opening walls. The rows and the choice were always right, and each climb that was opened had the panel that it was left with.
+- **The preview against the move.** In 3,374 moves on 60 walls, at five sizes of terminal, the verdict and the grip were as shown, and the aimed hold was in the picture. Each of the 200 falls had its hold marked, and its cause and a hint whole. The terminal library survives a panic and prints it at exit, so that was read too, and had none.
+- **Walls stay as they were.** Those 60 have the same first picture and par in a build of 56eeecc, from before the logbook.
+- **Hints from all over a wall.** A scratch caller spread out over 1,056 walls of all grades, with negative and 19-digit seeds, and followed the hints from 31,620 places. All reached the top, in 109 hints at most. The slowest first hint took 0.55 s, and the slowest wall took 2.7 s to set, on a busy machine.
+- **Job control:** Ctrl-Z during a preview and during the question, `bg`, a resize while stopped, `fg`, and `kill` while stopped. With input or output piped, it says that it can't use the terminal. It uses next to no processor time when idle.
+- **Other keys and terminals:** the keypad's Enter as an escape sequence, keys with Num Lock, Esc with another key close behind, a bracketed paste, a byte that isn't UTF-8, and keys while the terminal is too small. The chosen row is still marked with `NO_COLOR`, and with `TERM` as `linux` or `vt100`.
+- **Options:** seeds such as `+1`, `01`, `-0` and one past the largest, a repeated option, and a misspelled grade.
+- **A kill after rewinding from the top** keeps the ONSIGHT, and the attempt resumes as DOGGED.
