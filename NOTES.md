@@ -1,7 +1,7 @@
 # Notes
 
 ## Open questions
-- Should giving up a project forget its attempts too? It doesn't, since by rule 12 only my first attempt at a wall can be an ONSIGHT. The wall's file stays, and if I play there again, its count goes on from where it was.
+None.
 
 ## Rules that must always hold
 1. Every wall that I'm given can be climbed, by the same rules that I play by.
