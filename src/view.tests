@@ -86,6 +86,22 @@ test "after any two keys, a line feed does just what Enter does" {
   expect keypad.press("\n") == main_key.press("\r")
 }
 
+test "a Backspace that's sent as byte 8 rewinds a fall and a move, and is no hint" {
+  var player = Player.new(1, :easy)
+  expect player.make_moves("f vvv").contains("YOU FELL")
+  one_move = player.press("\x08")
+  expect one_move.contains(" 1 move,") and shown_grips(one_move) == [96, 97]
+  expect one_move.contains("Attempt 1, DOGGED") and not one_move.contains("YOU FELL")
+  for key in ["?", "l"] {
+    dialog = player.press(key)
+    expect player.press("\x08") == dialog and player.press("\x1b") == one_move
+  }
+
+  ground = player.press("\x08")
+  expect ground.contains(" 0 moves") and shown_grips(ground) == [100, 100]
+  expect ground.contains("Attempt 1, DOGGED")
+}
+
 test "a route can be climbed with the keys" {
   var player = Player.new(4, :moderate)
   for move in copy player.app.game().route.line {
