@@ -86,6 +86,29 @@ test "after any two keys, a line feed does just what Enter does" {
   expect keypad.press("\n") == main_key.press("\r")
 }
 
+// Keys that terminals send in more than one way, each with its usual bytes first.
+const spellings: List<List<Str>> = [
+  ["\r", "\n", "\x1bOM"],
+  ["\x7f", "\x08"],
+  ["\x1b[A", "\x1bOA"],
+  ["\x1b[B", "\x1bOB"],
+  ["\x1b[C", "\x1bOC"],
+  ["\x1b[D", "\x1bOD"],
+]
+
+test "wherever I am, a key does the same however the terminal sends it" (seed: Int) {
+  set_time_limit(120s)
+  ways_around = ["f", "n", "r\r", "n\r", "h", "?", "w", "s", "l", "ld", "\x1b", "\x1b", page_up]
+  var rng = random.new(seed)
+  var usual = Player.on(fixtures.short_route()), other = Player.on(fixtures.short_route())
+  for _ in 0..15 {
+    keys = ways_around[rng.below(ways_around.size)]
+    expect other.press(keys) == usual.press(keys)
+    ways = spellings[rng.below(spellings.size)]
+    expect other.press(ways[1 + rng.below(ways.size - 1)]) == usual.press(ways[0])
+  }
+}
+
 test "a Backspace that's sent as byte 8 rewinds a fall and a move, and is no hint" {
   var player = Player.new(1, :easy)
   expect player.make_moves("f vvv").contains("YOU FELL")
