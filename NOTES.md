@@ -36,7 +36,7 @@ None.
 - A grade is a range for how much grip the route finder can keep in hand all the way up. Par is the length of the finder's line, which can usually be beaten. Neither comes from the best line.
 - A hint previews a move whenever there's a way up, even if rewinding would be shorter, and that way needn't be the shortest. A fall counts as one rewind. From the start of a wall, the hints follow the line that par comes from.
 - A hint takes a few seconds at most, on any grade.
-- A line feed, which is how tmux sends the keypad's Enter, does all that Enter does.
+- A line feed, which is how tmux sends the keypad's Enter, does all that Enter does. Byte 8, which is Ctrl-H, does all that Backspace does.
 - The help has two pages, which the arrows turn. All of it can be read at 80 by 21.
 - A wall is known by its seed and grade, and `q` leaves both on the terminal, without asking first. Ctrl-C and signals leave no such line.
 - An ascent's moves are those from the ground to the top, without any that were rewound.

@@ -200,7 +200,7 @@ fn handle_keys(edit app: App) {
   if ui.is_pressed(:char('r')) { app.attempt.choose(:rest) }
   if ui.is_pressed(:escape) { app.attempt.cancel() }
   if is_enter_pressed() or ui.is_pressed(:char(' ')) { app.commit() }
-  if ui.is_pressed(:char('u')) or ui.is_pressed(:backspace) { app.rewind() }
+  if ui.is_pressed(:char('u')) or is_backspace_pressed() { app.rewind() }
   if ui.is_pressed(:char('h')) { app.ask_for_hint() }
   if ui.is_pressed(:char('s')) {
     if app.attempt.is_unfinished() { app.dialog = :start_over } else { app.start_over() }
@@ -215,6 +215,11 @@ fn handle_keys(edit app: App) {
 // Under tmux the keypad's Enter arrives as a line feed, which is read as Ctrl-J.
 fn is_enter_pressed() -> Bool {
   ui.is_pressed(:enter) or ui.is_pressed(:char('j'), mods: :ctrl)
+}
+
+// Some terminals send Backspace as byte 8, which is read as Ctrl-H.
+fn is_backspace_pressed() -> Bool {
+  ui.is_pressed(:backspace) or ui.is_pressed(:char('h'), mods: :ctrl)
 }
 
 fn App.standing(self) -> panel.Standing {
