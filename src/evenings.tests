@@ -316,3 +316,30 @@ test "a wall is random if the first row that's still listed isn't unfinished" wi
     expect not Evening.start("").press("", [", easy", " 0 moves"]).contains("Wall -")
   })
 }
+
+test "a relative XDG_DATA_HOME counts as unset, and a logbook there is left alone" with scenarios {
+  data_home = each("data", "~/x")
+  stray = "{data_home}/one-hold/easy_1.wall"
+  setting = "XDG_DATA_HOME={data_home}"
+  scenarios.run(
+    main.main,
+    autostart: false,
+    settings: ["HOME=/me", setting],
+    files: [(stray, "junk")],
+    () => {
+      first = Evening.start()
+      first.climb(line, ["TOPPED OUT! ONSIGHT"])
+      first.quit()
+      Evening.start().press("", ["Attempt 2, REDPOINT"])
+      expect saved_files().keys() == [stray, "/me/.local/share/one-hold/easy_1.wall"]
+      expect scenarios.read_file(stray) == "junk"
+    },
+  )
+}
+
+test "with a relative XDG_DATA_HOME and no HOME, nothing is logged" with scenarios {
+  scenarios.run(main.main, autostart: false, settings: ["XDG_DATA_HOME=data"], () => {
+    Evening.start().climb("f", ["Not logged: HOME isn't set"])
+    expect saved_files().is_empty()
+  })
+}
