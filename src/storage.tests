@@ -37,6 +37,26 @@ test "the folder is under XDG_DATA_HOME, or else under HOME" {
   expect find_folder().display() == "/data/one-hold"
 }
 
+type PathPart = slash | dot | tilde | space | dollar | name
+
+table spelling(part: PathPart) -> Str {
+  :slash  => "/"
+  :dot    => "."
+  :tilde  => "~"
+  :space  => " "
+  :dollar => "$"
+  :name   => "data"
+}
+
+test "whatever XDG_DATA_HOME is, the folder doesn't depend on where I start" (parts: [PathPart]) {
+  data_home = parts.map(part => spelling(part)).join("")
+  Env.vars["HOME"] = "/me"
+  Env.vars["XDG_DATA_HOME"] = data_home
+  folder = find_folder().display()
+  expect folder.starts_with("/") and folder.ends_with("/one-hold")
+  expect (folder == "/me/.local/share/one-hold") == (parts.first() != :slash)
+}
+
 test "any entry is read back as it was saved" (drawn: Entry, attempts: u32, plays: u32) {
   entry = Entry { ..drawn, attempts: Int(attempts) + 1, last_played: Int(plays) + 1 }
   save_in_book(entry)
