@@ -1,7 +1,7 @@
 # Notes
 
 ## Open questions
-None.
+- Should a `HOME` that isn't an absolute path count as unset too? It doesn't, since a logbook that's saved under one has to open as before. So with such a `HOME`, the logbook still depends on where I start the program.
 
 ## Rules that must always hold
 1. Every wall that I'm given can be climbed, by the same rules that I play by.

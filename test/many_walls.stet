@@ -36,7 +36,7 @@ fn main() {
     output: :terminal,
     rows: 21,
     columns: 80,
-    settings: [exec.EnvVar { name: "XDG_DATA_HOME", value: "." }],
+    settings: [exec.any_env("XDG_DATA_HOME", io.real_path("."))],
     input_permit: exec.any_input(),
   }
 

@@ -4,6 +4,7 @@
 // of the hardest grade, climbs that by the hints, and quits. A failure prints the screen, which has
 // the wall's seed.
 import exec
+import io
 import net
 import tasks
 import extra/tui
@@ -23,7 +24,7 @@ fn main() {
     output: :terminal,
     rows: 24,
     columns: 80,
-    settings: [exec.EnvVar { name: "XDG_DATA_HOME", value: "." }],
+    settings: [exec.any_env("XDG_DATA_HOME", io.real_path("."))],
     input_permit: exec.any_input(),
   }
 
