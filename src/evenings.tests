@@ -1,4 +1,6 @@
 // These tests run the real main on a simulated machine, where it's quit, killed and started again.
+import file_details
+import io
 import extra/tui
 import server/scenarios { HostProcess }
 import ./main
@@ -341,5 +343,64 @@ test "with a relative XDG_DATA_HOME and no HOME, nothing is logged" with scenari
   scenarios.run(main.main, autostart: false, settings: ["XDG_DATA_HOME=data"], () => {
     Evening.start().climb("f", ["Not logged: HOME isn't set"])
     expect saved_files().is_empty()
+  })
+}
+
+const folder: Path = "/me/.local/share/one-hold"
+const aside: Path = "/me/.local/share/old"
+const onsight_row = "easy 1 1 22 ONSIGHT in 18"
+const what_to_do = "To log again, quit and move that file out of the one-hold folder."
+
+// Does something to the machine's files, as the player would in a shell.
+fn in_shell(commands: fn() fails io.Error) {
+  scenarios.main_host().run_function(() => commands() catch e { panic("the shell said {e}") })
+}
+
+fn climb_and_quit(groups: Str, options: Str = easy_1) {
+  run = Evening.start(options)
+  run.climb(groups)
+  run.quit()
+}
+
+test "a stray file, a short one or a link is named, and moving it out mends it" with scenarios {
+  set_time_limit(120s)
+  (fault, name, reason) = each(
+    ("stray", "easy_1 (copy).wall", "logbook is damaged"),
+    ("short", "hard_1.wall", "logbook is damaged"),
+    ("link", "hard_1.wall", "can't read logbook"),
+  )
+
+  scenarios.run(main.main, autostart: false, settings: home, () => {
+    climb_and_quit(line)
+    climb_and_quit("f", "-g hard -s 1")
+    in_shell(() => match fault {
+      "stray" => io.copy_file("{folder}/easy_1.wall", "{folder}/{name}")
+      "short" => io.save("{folder}/{name}", io.read("{folder}/{name}")[..5])
+      else => {
+        io.rename("{folder}/hard_1.wall", "/me/hard_1.wall")
+        file_details.make_symlink("/me/hard_1.wall", "{folder}/hard_1.wall")
+      }
+    })
+
+    before = saved_files()
+    run = Evening.start()
+    run.climb("f", ["Not logged: {reason}"])
+    run.press("l", [name, what_to_do])
+    run.press("\x1b")
+    run.quit()
+    expect saved_files() == before
+    in_shell(() => io.rename("{folder}/{name}", aside))
+    expect Evening.start().logbook().has(onsight_row)
+  })
+}
+
+test "the longest name of a bad file can be read in full at 80 by 21" with scenarios {
+  name = "x".repeat(250) + ".wall"
+  scenarios.run(main.main, autostart: false, settings: home, () => {
+    scenarios.write_file("{folder.display()}/{name}", "junk")
+    run = Evening.start()
+    wall = run.press("", ["Not logged: logbook is damaged"])
+    expect screens.dialog_rows(run.press("l", [what_to_do])).join("").contains(name)
+    expect run.press("\x1b") == wall
   })
 }

@@ -650,6 +650,8 @@ test "a saved attempt whose moves break the rules is damage" {
   screen = player.press("l\r")
   expect screen.contains("Not logged: logbook is damaged") and screen.contains("0 moves")
   expect shown_grips(player.make_moves("f")) == [96, 97] and Fs.files == saved
+  why = player.press("l")
+  expect why.contains("easy_1.wall") and why.contains("quit and move that file out")
 }
 
 test "d asks first, and Esc or q leaves the list as it was, however it was scrolled" {
