@@ -1,6 +1,8 @@
 // These tests play as a person does, by typing keys and reading the screen.
+import file_details
+import io
 import random
-import system { FakeDisk }
+import system { FakeDisk, FakeEnv }
 import extra/tui { Frame, Run }
 import ./ascent
 import ./climb
@@ -11,7 +13,7 @@ import ./pose { Pose }
 import ./screens { Picture, logbook_rows, shown_grips }
 import ./setter { Grade }
 
-with Fs, Disk, FileInfo, FileControl = FakeDisk.new()
+with Env = FakeEnv.new(), Fs, Disk, FileInfo, FileControl = FakeDisk.new()
 
 const page_up = "\x1b[5~"
 const page_down = "\x1b[6~"
@@ -716,4 +718,99 @@ test "if giving up can't be saved, the list says so, and what's saved is left un
   expect screens.dialog_rows(player.press("ld\r")) == ["Not logged: can't write logbook"]
   Fs.free_bytes = 1_000_000
   expect player.press("d\r\x1bf\r").contains("1 move,") and Fs.files == saved
+}
+
+const folder: Path = "/data/one-hold"
+
+// Opens the saved logbook, as main does. Hold the lock for as long as the run lasts.
+fn Player.start() -> (Player, io.Lock?) {
+  Env.vars["XDG_DATA_HOME"] = "/data"
+  (log, lock) = keeper.open()
+  session = ui.Session.new((min_columns, min_rows))
+  (Player { app: App.new(log, fixtures.short_route()), session }, lock)
+}
+
+// What a file's name can hold, and how a player would know it on the screen.
+table NamePart | text: Str    | shown: Str {
+  letter       | "x"          | "x"
+  words        | "a (copy) "  | "a (copy) "
+  accent       | "e\u{301}"   | "e\u{301}"
+  wide         | "登"         | "登"
+  newline      | "\n"         | `\x0a`
+  escape       | "\x1b"       | `\x1b`
+  not_utf8     | "\u{10feff}" | `\xff`
+}
+
+type BadFile = junk | empty | forbidden | folder | pipe | link_out | broken_link
+
+fn BadFile.make(self, at: Path) {
+  match self {
+    :junk => io.save(at, "junk")
+    :empty => io.save(at, "")
+    :forbidden => {
+      io.save(at, "junk")
+      file_details.chmod(at, 0)
+    }
+    :folder => io.make_folders(at)
+    :pipe => file_details.make_pipe(at, 0o600)
+    :link_out => {
+      io.save("/data/elsewhere", "junk")
+      file_details.make_symlink("/data/elsewhere", at)
+    }
+    :broken_link => file_details.make_symlink("nowhere", at)
+  }
+}
+
+test "whatever a bad file is, and whatever it's called, l gives its whole name" (
+  bad: BadFile,
+  parts: [NamePart],
+  repeats: u8,
+) {
+  run_as_written()
+  var name = "", shown = ""
+  for part in List.filled(Int(repeats) + 1, copy parts).flat_map(each => each) {
+    if system.raw_name_bytes(name + part.text).size > 250 { break }
+    name.add(part.text)
+    shown.add(part.shown)
+  }
+
+  if name.is_empty() { (name, shown) = ("easy_1", "easy_1") }
+  io.make_folders(folder)
+  bad.make("{folder}/{name}.wall")
+  (started, _lock) = Player.start()
+  var player = started
+  reason = if bad is :junk | :empty { "logbook is damaged" } else { "can't read logbook" }
+  expect player.press("").contains("Not logged: {reason}")
+  rows = screens.dialog_rows(player.press("l"))
+  expect rows.join("").replace(" ", "").contains(shown.replace(" ", "") + ".wall")
+  expect rows.last() == "To log again, quit and move that file out of the one-hold folder."
+}
+
+test "a file that's in the way of saving is named" {
+  run_as_written()
+  name = each("easy_0.wall", "trial", "one-hold")
+  match name {
+    "easy_0.wall" => {
+      (started, _lock) = Player.start()
+      var earlier = started
+      earlier.make_moves("r")
+      file_details.chmod("{folder}/{name}", 0o444)
+    }
+    "trial" => io.make_folders("{folder}/{name}")
+    else => Fs.files["/data/{name}"] = []
+  }
+
+  (started, _lock) = Player.start()
+  var player = started
+  expect player.make_moves("r").contains("Not logged: can't write logbook")
+  expect screens.dialog_rows(player.press("l")).has(name)
+}
+
+test "no file is blamed for a folder that can't be written" {
+  run_as_written()
+  (started, _lock) = Player.start()
+  var player = started
+  player.make_moves("r")
+  file_details.chmod(folder, 0o555)
+  expect screens.dialog_rows(player.press("r\rl")) == ["Not logged: can't write logbook"]
 }
