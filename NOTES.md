@@ -22,6 +22,7 @@
 16. The program writes nowhere but in its `one-hold` folder.
 17. A project that I give up stays off the list, even after a kill, until I play that wall again.
 18. Giving up a project changes no other wall's row or climb.
+19. When one file stops the logging, I can learn its whole name from the program, even at 80 by 21. The program never moves or repairs a file.
 
 ## Other rules that a player would notice
 - The body places itself, as near the middle of its four holds as the limbs allow. The player only moves hands and feet.
@@ -54,4 +55,5 @@
 - Climbing that's "Not logged" leaves no mark, so it doesn't count against a later ONSIGHT.
 - The logbook opens on its first row. Opening the wall that I'm on is like coming back to it, so from the top it puts me on the ground.
 - "Not logged" lasts until I quit. Meanwhile each wall opens at the ground, topping out names no style or best, and `l` gives the reason in place of the rows.
+- If several files are bad, `l` names one of them. It also names a file that's in the way of saving, such as a read-only one, but doesn't say to move that out. In a name, a control character or a byte that isn't UTF-8 is written as in `\x0a`.
 - In the help, the logbook or a question, `q` only closes it.

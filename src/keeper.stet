@@ -50,7 +50,7 @@ fn Keeper.save(edit self, wall: WallId) {
 pub fn Keeper.attempt_on(edit self, route: Route) -> Attempt {
   if self is :logging(book, _) {
     if book.attempt_on(route) is some(attempt) { return attempt }
-    self = :not_logging(:damaged)
+    self = :not_logging(:damaged(storage.file_name(WallId.of(route))))
   }
 
   Attempt.new(route, 1)

@@ -73,7 +73,7 @@ fn attempt_row(standing: Standing) {
 }
 
 pub fn not_logged(trouble: Trouble) {
-  ui.label("Not logged: {trouble.reason}", style: Style { color: :yellow, bold: true })
+  ui.label("Not logged: {trouble.reason()}", style: Style { color: :yellow, bold: true })
 }
 
 fn style_run(style: ascent.Style) -> Run {

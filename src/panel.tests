@@ -178,12 +178,12 @@ test "the heading has the wall, the higher hand's height, the moves made and par
   expect lines(rendered(committed(game)), 2, 3) == ["2.1 of 5.0 m, 1 move, par 2"]
 }
 
-test "each reason for not logging fits on the attempt's row" {
-  (game, trouble) = (Game.new(fixtures.short_route()), each(Trouble.all))
+test "each reason for not logging fits on the attempt's row" (trouble: Trouble) {
+  game = Game.new(fixtures.short_route())
   var session = ui.Session.new((width, 20))
   frame = session.render((edit provider) => with ui.View = edit provider {
     show(game, :not_logged(trouble), "")
   })
 
-  expect lines(frame, 3, 4) == ["Not logged: {trouble.reason}"]
+  expect lines(frame, 3, 4) == ["Not logged: {trouble.reason()}"]
 }

@@ -2,17 +2,36 @@
 // many walls there are, and can't harm another wall's record.
 import bytes
 import crc
+import file_details
 import io
 import settings
 import ./logbook { Entry, Logbook, WallId }
 
-// Why nothing is being logged. A reason has to fit on one row of the panel.
-pub table Trouble | reason: Str {
-  no_home         | "HOME isn't set"
-  in_use          | "logbook is in use"
-  damaged         | "logbook is damaged"
-  unreadable      | "can't read logbook"
-  unwritable      | "can't write logbook"
+// Why nothing is being logged. If one file is the cause, `file` is its name.
+pub type Trouble =
+  | no_home
+  | in_use
+  | damaged(file: Text)
+  | unreadable(file: Text?)
+  | unwritable(file: Text?)
+
+// A reason has to fit on one row of the panel.
+pub fn Trouble.reason(self) -> Str {
+  match self {
+    :no_home => "HOME isn't set"
+    :in_use => "logbook is in use"
+    :damaged(_) => "logbook is damaged"
+    :unreadable(_) => "can't read logbook"
+    :unwritable(_) => "can't write logbook"
+  }
+}
+
+pub fn Trouble.file(self) -> Text? {
+  match self {
+    :no_home | :in_use => none
+    :damaged(file) => file
+    :unreadable(file) | :unwritable(file) => file
+  }
 }
 
 const extension = ".wall"
@@ -26,7 +45,7 @@ pub fn find_folder() -> Path {
       settings.path("HOME/.local/share/one-hold")
     }
   } catch _ {
-    fail Trouble.unreadable
+    fail Trouble.unreadable(none)
   }
 
   found else fail Trouble.no_home
@@ -34,41 +53,62 @@ pub fn find_folder() -> Path {
 
 // Keeps other copies of the program out until the lock is dropped, or this one ends in any way.
 pub fn lock(folder: Path) -> io.Lock {
-  io.make_folders(folder) catch _ { fail Trouble.unwritable }
+  io.make_folders(folder) catch _ {
+    there = io.stat_no_follow(folder) catch _ { none }
+    is_in_the_way = there is some(stat) and stat.kind is not :folder
+    fail Trouble.unwritable(if is_in_the_way { "one-hold" } else { none })
+  }
+
   io.lock("{folder}/", wait: 0s) catch e {
-    fail if e.reason is :busy { Trouble.in_use } else { Trouble.unreadable }
+    fail if e.reason is :busy { Trouble.in_use } else { Trouble.unreadable(none) }
   }
 }
 
 // Other files are passed over, such as one that was left by a kill in the middle of a save.
 pub fn load(folder: Path) -> Logbook {
-  names = io.list_names(folder) catch _ { fail Trouble.unreadable }
+  names = io.list_names(folder) catch _ { fail Trouble.unreadable(none) }
   var entries = List<Entry>()
   for name in names {
     if name.starts_with(".") or not name.ends_with(extension) { continue }
-    contents = io.read("{folder}/{name}") catch _ { fail Trouble.unreadable }
-    entry = decode(contents) else fail Trouble.damaged
-    if name != file_name(entry.wall) { fail Trouble.damaged }
+    contents = read_file(folder, name) catch _ { fail Trouble.unreadable(name) }
+    entry = decode(contents) else fail Trouble.damaged(name)
+    if name != file_name(entry.wall) { fail Trouble.damaged(name) }
     entries.push(entry)
   }
 
   Logbook.new(entries)
 }
 
+// Unlike io.read, this doesn't wait forever on a named pipe.
+fn read_file(folder: Path, name: Str) -> List<u8> {
+  file_details.open_regular_file("{folder}/{name}").read_all()
+}
+
+// This lets the player be told before an ONSIGHT is at stake.
+pub fn check_writable(folder: Path) {
+  try_saving(folder, "trial") catch e { fail why_unwritable(folder, "trial", e) }
+}
+
 type OnlyTrying {}
 
-// Begins a save and abandons it, so that the player is told before an ONSIGHT is at stake.
-pub fn check_writable(folder: Path) {
-  io.save_with("{folder}/trial", _ => fail OnlyTrying {}) catch e {
-    if e is io.Error(_) { fail Trouble.unwritable }
-  }
+// Begins a save and abandons it.
+fn try_saving(folder: Path, name: Str) {
+  io.save_with("{folder}/{name}", _ => fail OnlyTrying {}) catch OnlyTrying(_) {}
+}
+
+// A file is to blame if it was refused, and the folder would take another.
+fn why_unwritable(folder: Path, name: Str, error: io.Error) -> Trouble {
+  if error.reason is not :denied | :is_folder | :not_file { return :unwritable(none) }
+  try_saving(folder, "{name}.other") catch _ { return :unwritable(none) }
+  :unwritable(name)
 }
 
 // The file has the old entry or the new one, even after a power cut. A signal doesn't stop the
 // save, since the screen may still show the move.
 pub fn save(folder: Path, entry: Entry) {
-  as_cleanup(() => io.save("{folder}/{file_name(entry.wall)}", encode(entry))) catch _ {
-    fail Trouble.unwritable
+  name = file_name(entry.wall)
+  as_cleanup(() => io.save("{folder}/{name}", encode(entry))) catch e {
+    fail why_unwritable(folder, name, e)
   }
 }
 

@@ -98,7 +98,7 @@ test "one bad file makes the logbook damaged" {
     encode(Entry { ..sample(), wall, last_played: Int.max_value() }),
   )
 
-  expect load("book") fails :damaged
+  expect load("book") fails :damaged("easy_1.wall")
 }
 
 test "files that aren't the logbook's are passed over" {
@@ -110,7 +110,7 @@ test "files that aren't the logbook's are passed over" {
 test "a file that can't be read isn't taken for one that's missing" {
   save_in_book(sample())
   Fs.denied = [sample_file]
-  expect load("book") fails :unreadable
+  expect load("book") fails :unreadable(some("hard_-5.wall"))
 }
 
 test "a trial save and a failed one both leave the folder as it was" {
@@ -118,7 +118,7 @@ test "a trial save and a failed one both leave the folder as it was" {
   before = copy Fs.files
   check_writable("book")
   Fs.free_bytes = 0
-  expect save("book", Entry { ..sample(), attempts: 3 }) fails :unwritable
+  expect save("book", Entry { ..sample(), attempts: 3 }) fails :unwritable(none)
   expect Fs.files == before
 }
 

@@ -176,8 +176,17 @@ fn give_up_dialog(edit app: App, list: Listing, wall: WallId) {
 }
 
 fn no_logbook_dialog(edit app: App, trouble: Trouble) {
-  ui.dialog("no logbook", "Logbook (Esc closes this)", width: :fixed(40), () => {
+  width = if trouble.file() is none { 40 } else { min_columns }
+  ui.dialog("no logbook", "Logbook (Esc closes this)", width: :fixed(width), () => {
     panel.not_logged(trouble)
+    if trouble.file() is some(name) {
+      ui.label("This file is the cause:")
+      listing.show_file_name(name)
+      if trouble is :damaged(_) | :unreadable(_) {
+        ui.label("To log again, quit and move that file out of the one-hold folder.")
+      }
+    }
+
     if is_dismissed() { app.dialog = none }
   })
 }

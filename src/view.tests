@@ -806,6 +806,16 @@ test "a file that's in the way of saving is named" {
   expect screens.dialog_rows(player.press("l")).has(name)
 }
 
+test "a name that takes the most room still fits at 80 by 21" {
+  run_as_written()
+  io.make_folders(folder)
+  BadFile.junk.make("{folder}/{"\n".repeat(250)}.wall")
+  (started, _lock) = Player.start()
+  var player = started
+  rows = screens.dialog_rows(player.press("l"))
+  expect rows.join("").contains(`\x0a`.repeat(250) + ".wallTo log again, quit and move")
+}
+
 test "no file is blamed for a folder that can't be written" {
   run_as_written()
   (started, _lock) = Player.start()
