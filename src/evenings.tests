@@ -404,3 +404,74 @@ test "the longest name of a bad file can be read in full at 80 by 21" with scena
     expect run.press("\x1b") == wall
   })
 }
+
+const changed = "Not logged: logbook has changed"
+const onsight_logbook: List<Text> = ["Walls topped: 1 Hardest clean: easy", onsight_row]
+
+fn back_up() {
+  climb_and_quit(line)
+  in_shell(() => io.rename(folder, aside))
+}
+
+fn restore() {
+  in_shell(() => io.copy_file("{aside}/easy_1.wall", "{folder}/easy_1.wall"))
+}
+
+test "a backup that's restored before my first move or hint is kept" with scenarios {
+  set_time_limit(120s)
+  is_hint = each(false, true)
+  scenarios.run(main.main, autostart: false, settings: home, () => {
+    back_up()
+    run = Evening.start()
+    restore()
+    restored = saved_files()
+    if is_hint {
+      run.press("h", [changed])
+    } else {
+      run.climb("f", [changed, " 1 move,"])
+      expect run.grips() == [96, 97]
+      expect not run.press("l", ["easy_1.wall"]).contains(what_to_do)
+      run.press("\x1b")
+      run.climb("j", [changed, " 2 moves"])
+      expect run.grips() == [88, 94]
+    }
+
+    run.quit()
+    expect saved_files() == restored
+    next = Evening.start()
+    next.press("", ["Attempt 2, REDPOINT"])
+    expect next.logbook() == onsight_logbook
+  })
+}
+
+test "a rewind, starting over and giving up all keep a restored backup" with scenarios {
+  set_time_limit(120s)
+  keys = each("u", "s\r", "ld\r")
+  scenarios.run(main.main, autostart: false, settings: home, () => {
+    back_up()
+    run = Evening.start()
+    run.climb("f")
+    restore()
+    restored = saved_files()
+    screen = run.press(keys, [changed])
+    if keys == "ld\r" { expect screens.dialog_rows(screen).first() == changed }
+    run.process.signal(:kill)
+    expect saved_files() == restored and Evening.start().logbook() == onsight_logbook
+  })
+}
+
+test "a restored wall stops the logging only when that wall is saved" with scenarios {
+  set_time_limit(120s)
+  scenarios.run(main.main, autostart: false, settings: home, () => {
+    back_up()
+    climb_and_quit("f")
+    run = Evening.start("-g hard -s 1")
+    restore()
+    run.climb("f", ["Attempt 1, ONSIGHT"])
+    expect run.grips() == [98, 97]
+    run.press("l{down}\r", ["Wall 1, easy"])
+    run.climb("j", [changed])
+    run.quit()
+    expect Evening.start().logbook()[1..] == [hard_project, onsight_row]
+  })
+}
