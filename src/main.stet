@@ -2,6 +2,7 @@
 //
 // Runs the climbing puzzle on the terminal until the player quits.
 import cli
+import file_changes
 import io
 import screen_io { ScreenIo }
 import terminal
@@ -9,7 +10,18 @@ import extra/term_ui as ui
 import ./keeper { Keeper }
 import ./logbook { WallId }
 import ./setter { Grade }
+import ./storage
 import ./view { App }
+
+// A file is only ever saved on condition that it still holds what the program expects. The other
+// calls here leave every file as it was.
+claim never uses files except [
+  files.read,
+  file_changes.Snapshot.replace_if_unchanged,
+  io.make_folders,
+  io.lock,
+  storage.try_saving,
+]
 
 // A turn-based climbing puzzle. With no options, it resumes the logbook's first row if unfinished.
 data Options {

@@ -824,3 +824,85 @@ test "no file is blamed for a folder that can't be written" {
   file_details.chmod(folder, 0o555)
   expect screens.dialog_rows(player.press("r\rl")) == ["Not logged: can't write logbook"]
 }
+
+const wall_file: Path = "/data/one-hold/easy_0.wall"
+
+// Each of these saves the wall, given a move there to rewind or drop.
+const saving_keys: List<Str> = ["r\r", "h", "u", "s\r", "ld\r"]
+
+// What can be done to a wall's file behind the program's back.
+table Meddling    | is_change: Bool {
+  flip_a_bit      | true
+  add_a_byte      | true
+  empty           | true
+  remove          | true
+  put_back_older  | true
+  put_folder      | true
+  put_broken_link | true
+  put_same_bytes  | false
+  add_other_wall  | false
+}
+
+fn Meddling.apply(self, older: [u8]) {
+  bytes = io.read(wall_file)
+  if self is :remove | :put_folder | :put_broken_link | :put_same_bytes { io.remove(wall_file) }
+  match self {
+    :flip_a_bit => {
+      // The file keeps its place on the disk, its size and its date.
+      before = io.stat(wall_file) else panic("it was just read")
+      io.open_to_write(wall_file).write_at(bytes.size - 1, [bytes[bytes.size - 1] ^ 1])
+      file_details.set_times(wall_file, before.modified, before.modified)
+      expect io.stat(wall_file) == before
+    }
+    :add_a_byte => io.save(wall_file, concat([bytes, "x"]))
+    :empty => io.save(wall_file, "")
+    :remove => {}
+    :put_back_older => io.save(wall_file, older)
+    :put_folder => BadFile.folder.make(wall_file)
+    :put_broken_link => BadFile.broken_link.make(wall_file)
+    :put_same_bytes => io.save(wall_file, bytes)
+    :add_other_wall => io.save("{folder}/easy_1.wall", older)
+  }
+}
+
+// The keys are refused at once, and from then on no wall is saved, though I can still climb.
+fn Player.expect_changed(edit self, keys: Str) {
+  before = copy Fs.files
+  expect @press(keys).contains("Not logged: logbook has changed")
+  @press("\x1b")
+  @visit(2, :easy, "r\r")
+  expect @press("").contains(" 1 move,") and Fs.files == before
+}
+
+test "any save is refused just when its file isn't as this run read it or last saved it" {
+  set_time_limit(120s)
+  run_as_written()
+  (first_run, first_lock) = Player.start()
+  var player = first_run
+  player.make_moves("r")
+  older = io.read(wall_file)
+  player.make_moves("r")
+  _ = take first_lock
+
+  (second_run, _lock) = Player.start()
+  player = second_run
+  if each(false, true) { player.make_moves("r") }
+  (meddling, keys) = (each(Meddling.all), saving_keys[each(0..saving_keys.size)])
+  meddling.apply(older)
+  if meddling.is_change {
+    player.expect_changed(keys)
+    expect screens.dialog_rows(player.press("l")).last() == "easy_0.wall"
+  } else {
+    before = io.read(wall_file)
+    expect not player.press(keys).contains("Not logged") and io.read(wall_file) != before
+  }
+}
+
+test "a wall's first save is refused if anything has taken its file's name" {
+  run_as_written()
+  (started, _lock) = Player.start()
+  var player = started
+  each(BadFile.all).make(wall_file)
+  player.expect_changed(each("r\r", "h"))
+  expect screens.dialog_rows(player.press("l")).last() == "easy_0.wall"
+}
