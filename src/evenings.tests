@@ -472,6 +472,6 @@ test "a restored wall stops the logging only when that wall is saved" with scena
     run.press("l{down}\r", ["Wall 1, easy"])
     run.climb("j", [changed])
     run.quit()
-    expect Evening.start().logbook()[1..] == [hard_project, onsight_row]
+    expect Evening.start().logbook()[1..] == [onsight_row, hard_project]
   })
 }

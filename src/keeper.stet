@@ -6,15 +6,15 @@ import ./logbook { Logbook, WallId }
 import ./setter { Route }
 import ./storage { Trouble }
 
-pub type Keeper = logging(book: Logbook, folder: Path) | not_logging(Trouble)
+pub type Keeper = logging(book: Logbook, folder: storage.Folder) | not_logging(Trouble)
 
 // Hold the lock for as long as the keeper is used.
 pub fn open() -> (Keeper, io.Lock?) {
   {
-    folder = storage.find_folder()
-    lock = storage.lock(folder)
-    book = storage.load(folder)
-    storage.check_writable(folder)
+    path = storage.find_folder()
+    lock = storage.lock(path)
+    (book, folder) = storage.load(path)
+    storage.check_writable(path)
     return (:logging(book, folder), lock)
   } catch trouble {
     return (:not_logging(trouble), none)
@@ -42,9 +42,9 @@ pub fn Keeper.give_up(edit self, wall: WallId) {
 }
 
 fn Keeper.save(edit self, wall: WallId) {
-  :logging(book, folder) = self else return
+  :logging(book, folder) = edit self else return
   entry = book.entry(wall) else panic("a wall is logged as soon as an attempt on it begins")
-  storage.save(folder, entry) catch trouble { self = :not_logging(trouble) }
+  folder.save(entry) catch trouble { self = :not_logging(trouble) }
 }
 
 pub fn Keeper.attempt_on(edit self, route: Route) -> Attempt {

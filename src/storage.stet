@@ -2,6 +2,7 @@
 // many walls there are, and can't harm another wall's record.
 import bytes
 import crc
+import file_changes { Snapshot }
 import file_details
 import io
 import settings
@@ -14,6 +15,7 @@ pub type Trouble =
   | damaged(file: Text)
   | unreadable(file: Text?)
   | unwritable(file: Text?)
+  | changed(file: Text?)
 
 // A reason has to fit on one row of the panel.
 pub fn Trouble.reason(self) -> Str {
@@ -23,6 +25,7 @@ pub fn Trouble.reason(self) -> Str {
     :damaged(_) => "logbook is damaged"
     :unreadable(_) => "can't read logbook"
     :unwritable(_) => "can't write logbook"
+    :changed(_) => "logbook has changed"
   }
 }
 
@@ -30,7 +33,7 @@ pub fn Trouble.file(self) -> Text? {
   match self {
     :no_home | :in_use => none
     :damaged(file) => file
-    :unreadable(file) | :unwritable(file) => file
+    :unreadable(file) | :unwritable(file) | :changed(file) => file
   }
 }
 
@@ -64,19 +67,25 @@ pub fn lock(folder: Path) -> io.Lock {
   }
 }
 
+// `known` is what each wall's file held when this run read it or last saved it. An entry that's
+// encoded again won't do, since an older version wrote other bytes for it. It's frozen because it's
+// copied for each key that's pressed.
+pub type Folder { path: Path, known: Frozen<Map<WallId, Frozen<Snapshot>>> }
+
 // Other files are passed over, such as one that was left by a kill in the middle of a save.
-pub fn load(folder: Path) -> Logbook {
+pub fn load(folder: Path) -> (Logbook, Folder) {
   names = io.list_names(folder) catch _ { fail Trouble.unreadable(none) }
-  var entries = List<Entry>()
+  var entries = List<Entry>(), known = Map<WallId, Frozen<Snapshot>>()
   for name in names {
     if name.starts_with(".") or not name.ends_with(extension) { continue }
     contents = read_file(folder, name) catch _ { fail Trouble.unreadable(name) }
     entry = decode(contents) else fail Trouble.damaged(name)
     if name != file_name(entry.wall) { fail Trouble.damaged(name) }
+    known[entry.wall] = Frozen.of(Snapshot { bytes: contents })
     entries.push(entry)
   }
 
-  Logbook.new(entries)
+  (Logbook.new(entries), Folder { path: folder, known: Frozen.of(known) })
 }
 
 // Unlike io.read, this doesn't wait forever on a named pipe.
@@ -105,10 +114,30 @@ fn why_unwritable(folder: Path, name: Str, error: io.Error) -> Trouble {
 
 // The file has the old entry or the new one, even after a power cut. A signal doesn't stop the
 // save, since the screen may still show the move.
-pub fn save(folder: Path, entry: Entry) {
-  name = file_name(entry.wall)
-  as_cleanup(() => io.save("{folder}/{name}", encode(entry))) catch e {
-    fail why_unwritable(folder, name, e)
+pub fn Folder.save(edit self, entry: Entry) {
+  (name, contents) = (file_name(entry.wall), encode(entry))
+  known = @known.get(entry.wall) else Frozen.of(Snapshot { bytes: none })
+  as_cleanup(() => {
+    // The save compares the file again, but it can't tell a link or a folder from other faults.
+    if has_changed(@path, name, known) { fail Trouble.changed(name) }
+    known.replace_if_unchanged("{@path}/{name}", contents) catch e {
+      fail if e.reason is :changed { Trouble.changed(name) } else { why_unwritable(@path, name, e) }
+    }
+  })
+
+  @known.edit_value(files => files[entry.wall] = Frozen.of(Snapshot { bytes: contents }))
+}
+
+fn has_changed(folder: Path, name: Str, known: Snapshot) -> Bool {
+  {
+    if known.bytes is some(held) {
+      read_file(folder, name) != held
+    } else {
+      io.exists("{folder}/{name}")
+    }
+  } catch e {
+    if e.reason is not :missing | :is_folder | :not_file { fail Trouble.unreadable(name) }
+    true
   }
 }
 

@@ -22,9 +22,12 @@ fn sample() -> Entry {
 
 const sample_file = "book/hard_-5.wall"
 
+fn load_book() -> Logbook { load("book").0 }
+
 fn save_in_book(entry: Entry) {
   _lock = lock("book")
-  save("book", entry)
+  var folder = load("book").1
+  folder.save(entry)
 }
 
 test "the folder is under XDG_DATA_HOME, or else under HOME" {
@@ -60,7 +63,7 @@ test "whatever XDG_DATA_HOME is, the folder doesn't depend on where I start" (pa
 test "any entry is read back as it was saved" (drawn: Entry, attempts: u32, plays: u32) {
   entry = Entry { ..drawn, attempts: Int(attempts) + 1, last_played: Int(plays) + 1 }
   save_in_book(entry)
-  book = load("book")
+  book = load_book()
   expect book.entry(entry.wall) == Frozen.of(entry)
   expect book.latest_first() == if entry.is_given_up { [] } else { [Frozen.of(entry)] }
 }
@@ -72,7 +75,11 @@ test "a file from before projects could be given up still opens, and its wall is
       + "07823407e6d262c02ad7c2851cc0277b82503bad42c0d1d5828badf8b20102c04c1e"
   ) else panic("that's hex")
 
-  expect load("book").latest_first() == [Frozen.of(Entry { ..sample(), best: none })]
+  expect load_book().latest_first() == [Frozen.of(Entry { ..sample(), best: none })]
+
+  // Today's bytes for that entry differ, which isn't a change behind the program's back.
+  save_in_book(sample())
+  expect load_book().latest_first() == [Frozen.of(sample())]
 }
 
 test "a file with any bit changed, or cut short anywhere, is damaged" {
@@ -98,19 +105,19 @@ test "one bad file makes the logbook damaged" {
     encode(Entry { ..sample(), wall, last_played: Int.max_value() }),
   )
 
-  expect load("book") fails :damaged("easy_1.wall")
+  expect load_book() fails :damaged("easy_1.wall")
 }
 
 test "files that aren't the logbook's are passed over" {
   save_in_book(sample())
   for name in ["notes.txt", "._hard_-5.wall"] { Fs.files["book/{name}"] = [1] }
-  expect load("book").latest_first() == [Frozen.of(sample())]
+  expect load_book().latest_first() == [Frozen.of(sample())]
 }
 
 test "a file that can't be read isn't taken for one that's missing" {
   save_in_book(sample())
   Fs.denied = [sample_file]
-  expect load("book") fails :unreadable(some("hard_-5.wall"))
+  expect load_book() fails :unreadable(some("hard_-5.wall"))
 }
 
 test "a trial save and a failed one both leave the folder as it was" {
@@ -118,7 +125,7 @@ test "a trial save and a failed one both leave the folder as it was" {
   before = copy Fs.files
   check_writable("book")
   Fs.free_bytes = 0
-  expect save("book", Entry { ..sample(), attempts: 3 }) fails :unwritable(none)
+  expect save_in_book(Entry { ..sample(), attempts: 3 }) fails :unwritable(none)
   expect Fs.files == before
 }
 

@@ -8,7 +8,6 @@ import ./ascent
 import ./climb
 import ./fixtures
 import ./holds
-import ./logbook { Logbook }
 import ./pose { Pose }
 import ./screens { Picture, logbook_rows, shown_grips }
 import ./setter { Grade }
@@ -22,9 +21,13 @@ type Player { app: App, session: ui.Session }
 
 fn Player.new(seed: Int, grade: Grade) -> Player { Player.on(setter.set_route(seed, grade)) }
 
+// Each player has an empty logbook of their own.
 fn Player.on(route: Route) -> Player {
+  path: Path = "./book {io.list_names(".").size}"
+  io.make_folders(path)
+  (book, files) = storage.load(path)
   Player {
-    app: App.new(:logging(Logbook.new(), "."), route),
+    app: App.new(:logging(book, files), route),
     session: ui.Session.new((min_columns, min_rows)),
   }
 }
