@@ -475,3 +475,33 @@ test "a restored wall stops the logging only when that wall is saved" with scena
     expect Evening.start().logbook()[1..] == [onsight_row, hard_project]
   })
 }
+
+// As `mv one-hold old; cp -r old one-hold` does, to a folder that's empty.
+fn replace_folder() {
+  in_shell(() => {
+    io.rename(folder, aside)
+    io.make_folders(folder)
+  })
+}
+
+test "a copy whose folder was replaced writes nothing, and a new copy logs" with scenarios {
+  set_time_limit(120s)
+  (options, is_left_open) = each((easy_1, false), ("-g hard -s 1", true))
+  scenarios.run(main.main, autostart: false, settings: home, () => {
+    first = Evening.start(options)
+    replace_folder()
+    second = Evening.start()
+    second.climb(line, ["TOPPED OUT! ONSIGHT", "New best!"])
+    if not is_left_open { second.quit() }
+    first.climb("f", [changed, " 1 move,"])
+    expect screens.dialog_rows(first.press("l")) == [changed]
+    if is_left_open {
+      expect not second.climb("sr", ["Attempt 2,"]).contains("Not logged")
+      second.press("s\r")
+      second.quit()
+    }
+
+    expect saved_files().keys() == ["/me/.local/share/one-hold/easy_1.wall"]
+    expect Evening.start().logbook()[1].ends_with(" 22 ONSIGHT in 18")
+  })
+}
