@@ -909,3 +909,51 @@ test "a wall's first save is refused if anything has taken its file's name" {
   player.expect_changed(each("r\r", "h"))
   expect screens.dialog_rows(player.press("l")).last() == "easy_0.wall"
 }
+
+type Replacement = moved_aside | removed | parent_moved | link_to_copy
+
+// Leaves another folder at the logbook's path, with just the same files in it.
+fn Replacement.apply(self) {
+  bytes = io.read(wall_file)
+  match self {
+    :moved_aside | :link_to_copy => io.rename(folder, "/data/old")
+    :removed => io.remove_tree(folder)
+    :parent_moved => io.rename("/data", "/old")
+  }
+
+  if self is :link_to_copy {
+    io.make_folders("/copy")
+    file_details.make_symlink("/copy", folder)
+  } else {
+    io.make_folders(folder)
+  }
+
+  io.save(wall_file, bytes)
+}
+
+test "however the folder is replaced, any save is refused, and only a new copy logs" {
+  set_time_limit(120s)
+  run_as_written()
+  (first_run, _first_lock) = Player.start()
+  var first = first_run
+  first.make_moves("r")
+  each(Replacement.all).apply()
+  (second_run, _second_lock) = Player.start()
+  var second = second_run
+
+  // Wall 1 has no file in either folder.
+  (seed, keys) = each((0, "r\r"), (0, "h"), (0, "u"), (0, "s\r"), (0, "ld\r"), (1, "r\r"), (1, "h"))
+  first.visit(seed, :easy, "")
+  first.expect_changed(keys)
+  expect screens.dialog_rows(first.press("l")) == ["Not logged: logbook has changed"]
+  expect second.make_moves("f j").contains("New best!")
+}
+
+test "a folder that's gone isn't made again" {
+  run_as_written()
+  (started, _lock) = Player.start()
+  var player = started
+  io.remove(folder)
+  player.expect_changed("r\r")
+  expect not io.exists(folder)
+}
