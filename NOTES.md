@@ -24,6 +24,7 @@
 18. Giving up a project changes no other wall's row or climb.
 19. When one file stops the logging, I can learn its whole name from the program, even at 80 by 21. The program never moves or repairs a file.
 20. The program never overwrites a wall's file that has been added, changed or removed behind its back, whatever its size or date. It says "Not logged" as soon as it refuses a save, and I can still climb.
+21. Once its folder has been replaced, a copy writes nothing more, in either folder. Rules 13, 20 and 21 leave out only a replacement in the very instant of a save.
 
 ## Other rules that a player would notice
 - The body places itself, as near the middle of its four holds as the limbs allow. The player only moves hands and feet.
@@ -57,6 +58,7 @@
 - The logbook opens on its first row. Opening the wall that I'm on is like coming back to it, so from the top it puts me on the ground.
 - "Not logged" lasts until I quit. Meanwhile each wall opens at the ground, topping out names no style or best, and `l` gives the reason in place of the rows.
 - A changed file is noticed at that wall's next save, and other walls are saved until then. One that can no longer be read, as with a link out of the folder, gives "can't read logbook".
+- A folder that's gone gives "logbook has changed", as one that's replaced does, and `l` names no file. One that's moved and is still reached at its old path, as by a link, hasn't been replaced.
 - A restored wall's row is placed by how much had been played in the logbook that it came from, so it can come above walls that were played since.
 - If several files are bad, `l` names one of them. It also names a file that's in the way of saving, such as a read-only one, but doesn't say to move that out. In a name, a control character or a byte that isn't UTF-8 is written as in `\x0a`.
 - In the help, the logbook or a question, `q` only closes it.

@@ -13,7 +13,7 @@ pub fn open() -> (Keeper, io.Lock?) {
   {
     path = storage.find_folder()
     lock = storage.lock(path)
-    (book, folder) = storage.load(path)
+    (book, folder) = storage.load(path, lock)
     storage.check_writable(path)
     return (:logging(book, folder), lock)
   } catch trouble {

@@ -6,6 +6,7 @@ import file_changes { Snapshot }
 import file_details
 import io
 import settings
+import unix { Metadata }
 import ./logbook { Entry, Logbook, WallId }
 
 // Why nothing is being logged. If one file is the cause, `file` is its name.
@@ -67,13 +68,17 @@ pub fn lock(folder: Path) -> io.Lock {
   }
 }
 
+// `locked` identifies the folder that this run locked. While the lock keeps that open, no new
+// folder can be given its identity.
+//
 // `known` is what each wall's file held when this run read it or last saved it. An entry that's
 // encoded again won't do, since an older version wrote other bytes for it. It's frozen because it's
 // copied for each key that's pressed.
-pub type Folder { path: Path, known: Frozen<Map<WallId, Frozen<Snapshot>>> }
+pub type Folder { path: Path, locked: Metadata, known: Frozen<Map<WallId, Frozen<Snapshot>>> }
 
 // Other files are passed over, such as one that was left by a kill in the middle of a save.
-pub fn load(folder: Path) -> (Logbook, Folder) {
+pub fn load(folder: Path, held: io.Lock) -> (Logbook, Folder) {
+  locked = file_details.metadata_of(held.file) catch _ { fail Trouble.unreadable(none) }
   names = io.list_names(folder) catch _ { fail Trouble.unreadable(none) }
   var entries = List<Entry>(), known = Map<WallId, Frozen<Snapshot>>()
   for name in names {
@@ -85,7 +90,7 @@ pub fn load(folder: Path) -> (Logbook, Folder) {
     entries.push(entry)
   }
 
-  (Logbook.new(entries), Folder { path: folder, known: Frozen.of(known) })
+  (Logbook.new(entries), Folder { path: folder, locked, known: Frozen.of(known) })
 }
 
 // Unlike io.read, this doesn't wait forever on a named pipe.
@@ -115,9 +120,13 @@ fn why_unwritable(folder: Path, name: Str, error: io.Error) -> Trouble {
 // The file has the old entry or the new one, even after a power cut. A signal doesn't stop the
 // save, since the screen may still show the move.
 pub fn Folder.save(edit self, entry: Entry) {
+  claim before Snapshot.replace_if_unchanged(_, _, _, _) { last Folder.is_in_place returned true }
+
   (name, contents) = (file_name(entry.wall), encode(entry))
   known = @known.get(entry.wall) else Frozen.of(Snapshot { bytes: none })
   as_cleanup(() => {
+    if not @is_in_place() { fail Trouble.changed(none) }
+
     // The save compares the file again, but it can't tell a link or a folder from other faults.
     if has_changed(@path, name, known) { fail Trouble.changed(name) }
     known.replace_if_unchanged("{@path}/{name}", contents) catch e {
@@ -126,6 +135,12 @@ pub fn Folder.save(edit self, entry: Entry) {
   })
 
   @known.edit_value(files => files[entry.wall] = Frozen.of(Snapshot { bytes: contents }))
+}
+
+// A lock moves with its folder, so it keeps nobody out of another that takes the same path.
+fn Folder.is_in_place(self) -> Bool {
+  there = file_details.metadata(@path, follow: true) catch _ { fail Trouble.unwritable(none) }
+  there is some(folder) and folder.is_same_file(@locked)
 }
 
 fn has_changed(folder: Path, name: Str, known: Snapshot) -> Bool {

@@ -22,11 +22,11 @@ fn sample() -> Entry {
 
 const sample_file = "book/hard_-5.wall"
 
-fn load_book() -> Logbook { load("book").0 }
+fn load_book() -> Logbook { load("book", lock("book")).0 }
 
 fn save_in_book(entry: Entry) {
-  _lock = lock("book")
-  var folder = load("book").1
+  held = lock("book")
+  var folder = load("book", held).1
   folder.save(entry)
 }
 

@@ -24,8 +24,7 @@ fn Player.new(seed: Int, grade: Grade) -> Player { Player.on(setter.set_route(se
 // Each player has an empty logbook of their own.
 fn Player.on(route: Route) -> Player {
   path: Path = "./book {io.list_names(".").size}"
-  io.make_folders(path)
-  (book, files) = storage.load(path)
+  (book, files) = storage.load(path, storage.lock(path))
   Player {
     app: App.new(:logging(book, files), route),
     session: ui.Session.new((min_columns, min_rows)),
