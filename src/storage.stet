@@ -6,6 +6,7 @@ import file_changes { Snapshot }
 import file_details
 import io
 import settings
+import system
 import unix { Metadata }
 import ./logbook { Entry, Logbook, WallId }
 
@@ -94,8 +95,8 @@ pub fn load(folder: Path, held: io.Lock) -> (Logbook, Folder) {
 }
 
 // Unlike io.read, this doesn't wait forever on a named pipe.
-fn read_file(folder: Path, name: Str) -> List<u8> {
-  file_details.open_regular_file("{folder}/{name}").read_all()
+fn read_file(folder: Path, name: Str, max_bytes: Int = system.no_limit) -> List<u8> {
+  file_details.open_regular_file("{folder}/{name}").read_all(max_bytes)
 }
 
 // This lets the player be told before an ONSIGHT is at stake.
@@ -146,12 +147,15 @@ fn Folder.is_in_place(self) -> Bool {
 fn has_changed(folder: Path, name: Str, known: Snapshot) -> Bool {
   {
     if known.bytes is some(held) {
-      read_file(folder, name) != held
+      read_file(folder, name, max_bytes: held.size) != held
     } else {
       io.exists("{folder}/{name}")
     }
   } catch e {
-    if e.reason is not :missing | :is_folder | :not_file { fail Trouble.unreadable(name) }
+    if e.reason is not :missing | :too_large | :is_folder | :not_file {
+      fail Trouble.unreadable(name)
+    }
+
     true
   }
 }

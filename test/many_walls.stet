@@ -50,7 +50,10 @@ fn main() {
   press(terminal, edit screen, "\rd", "Give up easy wall 2?")
   press(terminal, edit screen, "q\x1b[F", " 5000 ")
   press(terminal, edit screen, "\r", "Wall 5000, easy")
-  press(terminal, edit screen, "q", "To climb this wall again: --grade easy --seed 5000")
+  io.save("one-hold/easy_5000.wall", "changed")
+  press(terminal, edit screen, "f\r", "Not logged: logbook has changed")
+  press(terminal, edit screen, "l", "easy_5000.wall")
+  press(terminal, edit screen, "qq", "To climb this wall again: --grade easy --seed 5000")
 
   // Read to the end, since it can't end while the terminal's buffer is full.
   while tasks.limit_waits(10s, () => terminal.next()) is not none {}
