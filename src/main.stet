@@ -23,6 +23,11 @@ claim never uses files except [
   storage.try_saving,
 ]
 
+// Each save first finds that the folder is still the one that this run locked.
+claim before file_changes.Snapshot.replace_if_unchanged(_, _, _, _) inside storage.Folder.save {
+  last storage.Folder.is_in_place returned true
+}
+
 // A turn-based climbing puzzle. With no options, it resumes the logbook's first row if unfinished.
 data Options {
   grade: Grade?,  // how hard the wall is (easy by default)

@@ -121,8 +121,6 @@ fn why_unwritable(folder: Path, name: Str, error: io.Error) -> Trouble {
 // The file has the old entry or the new one, even after a power cut. A signal doesn't stop the
 // save, since the screen may still show the move.
 pub fn Folder.save(edit self, entry: Entry) {
-  claim before Snapshot.replace_if_unchanged(_, _, _, _) { last Folder.is_in_place returned true }
-
   (name, contents) = (file_name(entry.wall), encode(entry))
   known = @known.get(entry.wall) else Frozen.of(Snapshot { bytes: none })
   as_cleanup(() => {
