@@ -3,6 +3,7 @@ import file_details
 import io
 import extra/tui
 import server/scenarios { HostProcess }
+import ./keyboard { ctrl_c, down, esc }
 import ./main
 import ./screens
 
@@ -36,14 +37,14 @@ fn Evening.press(self, keys: Str, texts: [Str] = []) -> ignorable Text {
 }
 
 fn Evening.climb(self, groups: Str, texts: [Str] = []) -> ignorable Text {
-  @press(groups.replace(" ", "\r") + "\r", texts)
+  @press(keyboard.moves(groups), texts)
 }
 
 fn Evening.grips(self) -> List<Int> { screens.shown_grips(@screen()) }
 
 fn Evening.logbook(self) -> List<Text> {
   rows = screens.logbook_rows(@press("l"))
-  @press("\x1b")
+  @press(esc)
   rows
 }
 
@@ -61,7 +62,7 @@ const home: List<Str> = ["HOME=/me"]
 test "an ONSIGHT isn't beaten by a shorter REDPOINT" with scenarios {
   scenarios.run(main.main, autostart: false, settings: home, () => {
     run = Evening.start()
-    run.press("usf\x1b")
+    run.press("usf{esc}")
     expect run.logbook() == [nothing_topped]
     run.climb("r {line}", ["TOPPED OUT! ONSIGHT", "You took 19 moves", "New best"])
     run.press("s", [" 0 moves"])
@@ -76,7 +77,7 @@ test "an ONSIGHT isn't beaten by a shorter REDPOINT" with scenarios {
 test "better style is a new best, and so are fewer moves, but a tie isn't" with scenarios {
   scenarios.run(main.main, autostart: false, settings: home, () => {
     run = Evening.start()
-    run.press("h\x1b")
+    run.press("h{esc}")
     run.climb(line, ["TOPPED OUT! AIDED", "You took 18 moves"])
     expect run.logbook() == ["Walls topped: 1 Hardest clean: none", "easy 1 1 22 AIDED in 18"]
     run.climb("sr {line}", ["TOPPED OUT! REDPOINT", "You took 19 moves", "New best"])
@@ -90,7 +91,7 @@ test "a fall outlasts a kill or Ctrl-C, with every move to rewind" with scenario
   scenarios.run(main.main, autostart: false, settings: home, () => {
     first = Evening.start()
     fall = first.climb("f vvv", ["Your right foot slipped"])
-    if is_killed { first.process.signal(:kill) } else { first.press("\x03") }
+    if is_killed { first.process.signal(:kill) } else { first.press(ctrl_c) }
     run = Evening.start("")
     expect run.press("", ["Wall 1, easy", "Attempt 1, DOGGED"]) == fall
     run.press("u", [" 1 move,"])
@@ -105,7 +106,7 @@ test "an attempt waits until I agree to start over" with scenarios {
   scenarios.run(main.main, autostart: false, settings: home, () => {
     first = Evening.start()
     first.climb("f")
-    left = first.press("s\x1b", [" 1 move,", "Attempt 1, ONSIGHT"])
+    left = first.press("s{esc}", [" 1 move,", "Attempt 1, ONSIGHT"])
     first.quit()
     run = Evening.start()
     expect run.screen() == left and run.grips() == [96, 97]
@@ -143,7 +144,7 @@ test "each wall keeps its own attempt, and only playing changes their order" wit
     [_, hard, easy] = run.logbook() else panic("two walls were played")
     expect hard.starts_with("hard 1 1 ") and hard.ends_with(" project unfinished")
     expect easy == "easy 1 1 22 project unfinished"
-    run.press("l\x1b[B\r", ["Wall 1, easy", " 1 move,", "Attempt 1, ONSIGHT"])
+    run.press("l{down}\r", ["Wall 1, easy", " 1 move,", "Attempt 1, ONSIGHT"])
     expect run.grips() == [96, 97] and run.logbook()[1..] == [hard, easy]
     run.press("u")
     expect run.logbook()[1..] == [easy, hard]
@@ -200,7 +201,6 @@ test "a wall is random unless there are no options and the last one is unfinishe
   })
 }
 
-const down = "\x1b[B"
 const easy_project = "easy 1 1 22 project unfinished"
 const moderate_project = "moderate 1 1 22 project unfinished"
 const hard_project = "hard 1 1 37 project unfinished"
@@ -224,7 +224,7 @@ test "a project is kept unless I agree, and d does nothing on the wall" with sce
   set_time_limit(120s)
   scenarios.run(main.main, autostart: false, settings: home, () => {
     run = Evening.with_two_projects()
-    for refusal in ["\x1b", "q"] {
+    for refusal in [esc, "q"] {
       run.press("d", ["Give up hard wall 1?"])
       expect run.rows_after(refusal) == [hard_project, easy_project]
     }
@@ -246,7 +246,7 @@ test "a project stays given up after a kill, and its next attempt is no ONSIGHT"
     second.quit()
 
     third = Evening.start("-g hard -s 1")
-    third.press("usf\x1b", [" 0 moves", "Attempt 2, REDPOINT"])
+    third.press("usf{esc}", [" 0 moves", "Attempt 2, REDPOINT"])
     expect third.logbook()[1..] == [easy_project]
     third.climb("f")
     third.process.signal(:kill)
@@ -261,7 +261,7 @@ test "with every project given up, the list is empty and the next wall is random
     expect run.rows_after("{down}d\r") == [hard_project]
     empty = run.press("d\r", ["No walls to list."])
     expect run.press("d") == empty
-    run.press("\x1b", ["Wall 1, moderate", " 0 moves"])
+    run.press(esc, ["Wall 1, moderate", " 0 moves"])
     run.quit()
     Evening.start("").press("", [", easy", " 0 moves", "Attempt 1, ONSIGHT"])
   })
@@ -271,12 +271,12 @@ test "giving up a project leaves the other rows, and the climb that I'm on" with
   set_time_limit(120s)
   scenarios.run(main.main, autostart: false, settings: home, () => {
     run = Evening.with_two_projects()
-    run.press("\x1b")
+    run.press(esc)
     left = run.climb("f", ["Wall 1, moderate", " 1 move,"])
     expect run.rows_after("l") == [moderate_project, hard_project, easy_project]
     expect run.rows_after("{down}d\r") == [moderate_project, easy_project]
     run.press("d", ["Give up easy wall 1?"])
-    expect run.press("q\x1b") == left and run.grips() == [98, 97]
+    expect run.press("q{esc}") == left and run.grips() == [98, 97]
   })
 }
 
@@ -386,7 +386,7 @@ test "a stray file, a short one or a link is named, and moving it out mends it" 
     run = Evening.start()
     run.climb("f", ["Not logged: {reason}"])
     run.press("l", [name, what_to_do])
-    run.press("\x1b")
+    run.press(esc)
     run.quit()
     expect saved_files() == before
     in_shell(() => io.rename("{folder}/{name}", aside))
@@ -401,7 +401,7 @@ test "the longest name of a bad file can be read in full at 80 by 21" with scena
     run = Evening.start()
     wall = run.press("", ["Not logged: logbook is damaged"])
     expect screens.dialog_rows(run.press("l", [what_to_do])).join("").contains(name)
-    expect run.press("\x1b") == wall
+    expect run.press(esc) == wall
   })
 }
 
@@ -431,7 +431,7 @@ test "a backup that's restored before my first move or hint is kept" with scenar
       run.climb("f", [changed, " 1 move,"])
       expect run.grips() == [96, 97]
       expect not run.press("l", ["easy_1.wall"]).contains(what_to_do)
-      run.press("\x1b")
+      run.press(esc)
       run.climb("j", [changed, " 2 moves"])
       expect run.grips() == [88, 94]
     }

@@ -8,14 +8,12 @@ import ./ascent
 import ./climb
 import ./fixtures
 import ./holds
+import ./keyboard { backspace, ctrl_h, down, esc, left, page_down, page_up, right, up }
 import ./pose { Pose }
 import ./screens { Picture, logbook_rows, shown_grips }
 import ./setter { Grade }
 
 with Env = FakeEnv.new(), Fs, Disk, FileInfo, FileControl = FakeDisk.new()
-
-const page_up = "\x1b[5~"
-const page_down = "\x1b[6~"
 
 type Player { app: App, session: ui.Session }
 
@@ -62,14 +60,14 @@ fn Player.play(edit self, move: climb.Move) {
 test "the keys pick a limb, aim it both ways, and cancel" {
   var player = Player.new(1, :easy)
   expect player.press("j").contains("Right hand to") and player.press("").contains(" 1/")
-  expect player.press("\x1b[C").contains(" 2/")
-  expect player.press("\x1b[D").contains(" 1/")
-  expect player.press("\x1b[B").contains(" 2/")
-  expect player.press("\x1b[A").contains(" 1/")
+  expect player.press(right).contains(" 2/")
+  expect player.press(left).contains(" 1/")
+  expect player.press(down).contains(" 2/")
+  expect player.press(up).contains(" 1/")
   expect player.press("f").contains("Left hand to")
   expect player.press("v").contains("Left foot to")
   expect player.press("n").contains("Right foot to")
-  expect player.press("\x1b").contains("Pick a hand")
+  expect player.press(esc).contains("Pick a hand")
   expect player.press("\r").contains("0 moves")
 }
 
@@ -80,7 +78,7 @@ test "a line feed commits the move, once" {
 }
 
 test "after any two keys, a line feed does just what Enter does" {
-  keys = ["f", "n", "r", "h", "u", "?", "w", "\r", "\x1b", page_up]
+  keys = ["f", "n", "r", "h", "u", "?", "w", "\r", esc, page_up]
   var main_key = Player.on(fixtures.short_route()), keypad = Player.on(fixtures.short_route())
   for key in [keys[each(0..keys.size)], keys[each(0..keys.size)]] {
     main_key.press(key)
@@ -93,16 +91,16 @@ test "after any two keys, a line feed does just what Enter does" {
 // Keys that terminals send in more than one way, each with its usual bytes first.
 const spellings: List<List<Str>> = [
   ["\r", "\n", "\x1bOM"],
-  ["\x7f", "\x08"],
-  ["\x1b[A", "\x1bOA"],
-  ["\x1b[B", "\x1bOB"],
-  ["\x1b[C", "\x1bOC"],
-  ["\x1b[D", "\x1bOD"],
+  [backspace, ctrl_h],
+  [up, "\x1bOA"],
+  [down, "\x1bOB"],
+  [right, "\x1bOC"],
+  [left, "\x1bOD"],
 ]
 
 test "wherever I am, a key does the same however the terminal sends it" (seed: Int) {
   set_time_limit(120s)
-  ways_around = ["f", "n", "r\r", "n\r", "h", "?", "w", "s", "l", "ld", "\x1b", "\x1b", page_up]
+  ways_around = ["f", "n", "r\r", "n\r", "h", "?", "w", "s", "l", "ld", esc, esc, page_up]
   var rng = random.new(seed)
   var usual = Player.on(fixtures.short_route()), other = Player.on(fixtures.short_route())
   for _ in 0..15 {
@@ -115,16 +113,16 @@ test "wherever I am, a key does the same however the terminal sends it" (seed: I
 
 test "a Backspace that's sent as byte 8 rewinds a fall and a move, and is no hint" {
   var player = Player.new(1, :easy)
-  expect player.make_moves("f vvv").contains("YOU FELL")
-  one_move = player.press("\x08")
+  expect player.climb("f vvv").contains("YOU FELL")
+  one_move = player.press(ctrl_h)
   expect one_move.contains(" 1 move,") and shown_grips(one_move) == [96, 97]
   expect one_move.contains("Attempt 1, DOGGED") and not one_move.contains("YOU FELL")
   for key in ["?", "l"] {
     dialog = player.press(key)
-    expect player.press("\x08") == dialog and player.press("\x1b") == one_move
+    expect player.press(ctrl_h) == dialog and player.press(esc) == one_move
   }
 
-  ground = player.press("\x08")
+  ground = player.press(ctrl_h)
   expect ground.contains(" 0 moves") and shown_grips(ground) == [100, 100]
   expect ground.contains("Attempt 1, DOGGED")
 }
@@ -183,7 +181,7 @@ test "the screen's preview is honest, and rewinding brings the same screen back"
       }
     }
 
-    rewound = player.press("u".repeat(player.app.game().past.size - moves_made) + "\x1b")
+    rewound = player.press("u".repeat(player.app.game().past.size - moves_made) + esc)
     expect without_style(rewound) == without_style(before)
     player.play(move)
   }
@@ -207,7 +205,7 @@ test "help explains every kind of hold, and no key moves the climber behind it" 
   page = player.press("?")
   for kind in holds.Kind.all { expect page.contains("{kind.glyph} {kind.name}") }
   expect page.contains("hint, new wall, quit")
-  expect player.press("f \x1b") == before
+  expect player.press("f {esc}") == before
 }
 
 const help_words: List<Text> = [
@@ -241,21 +239,21 @@ test "each page of the help can be read at once, on any terminal that's big enou
 
   expect page.contains("Esc closes this") and not page.contains("…")
 
-  second = player.press("\x1b[C")
+  second = player.press(right)
   rows = screens.dialog_rows(second)
   for term in ["ONSIGHT", "REDPOINT", "DOGGED", "AIDED", "s start over", "l logbook"] {
     expect rows.any(row => row.starts_with(term))
   }
 
   expect rows.has("d in the logbook, give up a project; its attempts still count")
-  expect not second.contains("…") and player.press("\x1b[D") == page
+  expect not second.contains("…") and player.press(left) == page
 }
 
 test "a new wall is only set once a grade is chosen" {
   var player = Player.new(1, :easy)
   before = player.press("j\r")
   expect player.press("w").contains("extreme")
-  expect player.press("\x1b") == before
+  expect player.press(esc) == before
   screen = player.press("w3")
   expect screen.contains(", hard")
     and screen.contains("0 moves")
@@ -380,7 +378,7 @@ test "a move is played out from the old stance to the new, and a rewind plays it
   }
 }
 
-const choosing_keys: List<Text> = ["f", "j", "v", "n", "r", "h", "\x1b[A", "\x1b[B", "\x1b[5~", "x"]
+const choosing_keys: List<Text> = ["f", "j", "v", "n", "r", "h", up, down, page_up, "x"]
 
 // The model is a stack, with the screen as it was after each move that hasn't been taken back.
 test "whatever is typed, cancelling and rewinding bring back the screen, colors and all" (
@@ -401,16 +399,16 @@ test "whatever is typed, cancelling and rewinding bring back the screen, colors 
     for _ in 0..rng.below(4) { keys.add(choosing_keys[rng.below(choosing_keys.size)]) }
     preview = player.press(keys)
     word = ["SAFE", "DEAD END", "FALL"].first_where(each => preview.contains(each))
-    key = ["\x1b", "u", "\x7f", "\r", " ", "\r", " ", "\r", " "][rng.below(9)]
+    key = [esc, "u", backspace, "\r", " ", "\r", " ", "\r", " "][rng.below(9)]
     screen = player.press(key)
     if key is "\r" | " " and word is not none {
       expect screen.contains("YOU FELL") == (word == "FALL")
       seen.push(runs_without_style(player.frame()))
-    } else if key is "u" | "\x7f" and seen.size > 1 {
+    } else if (key == "u" or key == backspace) and seen.size > 1 {
       _ = seen.pop()
     }
 
-    player.press("\x1b")
+    player.press(esc)
     expect runs_without_style(player.frame()) == seen.last()
     stance = player.app.game().climber.stance
     if not screen.contains("YOU FELL") {
@@ -438,10 +436,7 @@ test "after a fall, the hint's count of rewinds leads back to a way up" {
   expect player.press("uh\rh\r").contains("TOPPED OUT")
 }
 
-// Presses Enter after each group of keys.
-fn Player.make_moves(edit self, groups: Str) -> ignorable Text {
-  @press(groups.replace(" ", "\r") + "\r")
-}
+fn Player.climb(edit self, groups: Str) -> ignorable Text { @press(keyboard.moves(groups)) }
 
 fn Player.follow_hints_to_the_top(edit self) {
   for _ in 0..100 {
@@ -458,34 +453,34 @@ test "a hint climbs on where rewinding would be shorter" {
   set_time_limit(120s)
   var player = Player.new(1, :hard)
   (moves, grips) = each(("f", [98, 97]), ("f r r", [100, 100]))
-  expect shown_grips(player.make_moves(moves)) == grips
+  expect shown_grips(player.climb(moves)) == grips
   player.follow_hints_to_the_top()
 }
 
 test "a hint climbs on after ten moves off the setter's line" {
   set_time_limit(120s)
   var player = Player.new(2, :severe)
-  expect shown_grips(player.make_moves("n vvv j f vv r v nnn vv jj")) == [61, 60]
+  expect shown_grips(player.climb("n vvv j f vv r v nnn vv jj")) == [61, 60]
   player.follow_hints_to_the_top()
 }
 
 test "a hint counts back to the last place with a way up, and a fall is one more" {
   set_time_limit(120s)
   var player = Player.new(4, :extreme)
-  expect shown_grips(player.make_moves("v nn f jj j n v n")) == [34, 59]
+  expect shown_grips(player.climb("v nn f jj j n v n")) == [34, 59]
   expect player.press("h").contains("Hint: this leads to the top.")
-  player.press("\x1b")
-  expect shown_grips(player.make_moves("j")) == [22, 55]
+  player.press(esc)
+  expect shown_grips(player.climb("j")) == [22, 55]
   expect player.press("h").contains("Hint: rewind 1 move.")
   expect player.press("f\rh").contains("Hint: rewind 2 moves.")
-  expect player.make_moves("nn").contains("YOU FELL")
+  expect player.climb("nn").contains("YOU FELL")
   expect player.press("h").contains("Hint: rewind 3 moves.")
 }
 
 test "a hint asks for one rewind where one is enough" {
   set_time_limit(120s)
   var player = Player.new(3, :extreme)
-  expect shown_grips(player.make_moves("n f r vv nn jjj f vvv v n")) == [6, 32]
+  expect shown_grips(player.climb("n f r vv nn jjj f vvv v n")) == [6, 32]
   expect player.press("h").contains("Hint: rewind 1 move.")
   player.press("u")
   player.follow_hints_to_the_top()
@@ -504,11 +499,11 @@ test "the panel shows the style so far" {
   var player = Player.new(1, :easy)
   (keys, style) = each(
     ("", "ONSIGHT"),
-    ("uffvr\x1bu", "ONSIGHT"),
+    ("uffvr{esc}u", "ONSIGHT"),
     ("f\rvvv", "ONSIGHT"),
     ("f\rvvv\r", "DOGGED"),
     ("f\ru", "DOGGED"),
-    ("h\x1b", "AIDED"),
+    ("h{esc}", "AIDED"),
     ("h\ru", "AIDED"),
     ("f\rvvv\rh", "AIDED"),
   )
@@ -518,7 +513,7 @@ test "the panel shows the style so far" {
 
 test "topping out names the style, which h can't spoil, since there's no hint to give" {
   var player = Player.on(fixtures.short_route())
-  top = player.make_moves("f j")
+  top = player.climb("f j")
   expect top.contains("TOPPED OUT! ONSIGHT") and player.press("h") == top
 }
 
@@ -531,10 +526,10 @@ test "s does nothing before an attempt begins" {
 test "s asks before it drops an unfinished attempt, even one that's on the ground" {
   var player = Player.new(1, :easy)
   start = player.press("")
-  before = player.press(each("f\r", "f\rj", "f\ru", "h\x1b", "f\rvvv\r"))
+  before = player.press(each("f\r", "f\rj", "f\ru", "h{esc}", "f\rvvv\r"))
   question = player.press("s")
   expect question.contains("Start over?") and not question.contains("…")
-  expect player.press("fhu \x1b") == before
+  expect player.press("fhu {esc}") == before
   again = player.press("s" + each("\r", "\n"))
   expect again == start.replace("Attempt 1, ONSIGHT", "Attempt 2, REDPOINT")
   expect player.press("us") == again
@@ -542,16 +537,16 @@ test "s asks before it drops an unfinished attempt, even one that's on the groun
 
 test "s doesn't ask at the top, unless a rewind has reopened the attempt" {
   var player = Player.on(fixtures.short_route())
-  player.make_moves("f j")
+  player.climb("f j")
   expect player.press("s").contains("Attempt 2, REDPOINT")
-  expect player.make_moves("f j").contains("TOPPED OUT! REDPOINT")
+  expect player.climb("f j").contains("TOPPED OUT! REDPOINT")
   expect player.press("us").contains("Start over?")
 }
 
 test "topping out says New best, or else shows the best" {
   var player = Player.on(fixtures.short_route())
   ascents: List<(Str, Str)> = [
-    ("h\x1bf\rj\r", "New best"),
+    ("h{esc}f\rj\r", "New best"),
     ("sr\rr\ruf\rj\r", "New best"),
     ("uj\r", "Best: DOGGED in 3 moves"),
     ("uuuf\rj\r", "New best"),
@@ -571,7 +566,7 @@ test "an empty logbook has no rows, and no key moves the climber behind it" {
   var player = Player.new(1, :easy)
   before = player.press("usf")
   expect logbook_rows(player.press("l")) == ["Walls topped: 0 Hardest clean: none"]
-  expect player.press("\x1b[B\r hs\x1b") == before
+  expect player.press("{down}\r hs{esc}") == before
 }
 
 // Goes to a short wall with this seed and grade, and types the keys there.
@@ -616,8 +611,8 @@ test "arrows and page keys go through the logbook, and Enter opens that wall" {
   var player = Player.with_fifty_projects()
   (keys, seed) = each(
     ("", 50),
-    ("\x1b[B\x1b[B\x1b[A", 49),
-    ("\x1b[C\x1b[C\x1b[D", 49),
+    ("{down}{down}{up}", 49),
+    ("{right}{right}{left}", 49),
     (page_down.repeat(5), 1),
     (page_down.repeat(5) + page_up.repeat(5), 50),
   )
@@ -631,17 +626,17 @@ test "arrows and page keys go through the logbook, and Enter opens that wall" {
 test "after a save fails, the player climbs on and nothing more is written" {
   run_as_written()
   var player = Player.on(fixtures.short_route())
-  player.make_moves("f")
+  player.climb("f")
   saved = copy Fs.files
   Fs.free_bytes = 0
-  top = player.make_moves("j")
+  top = player.climb("j")
   expect top.contains("TOPPED OUT") and top.contains("Not logged: can't write logbook")
   expect not ["Attempt", "ONSIGHT", "New best", "Best"].any(word => top.contains(word))
 
   Fs.free_bytes = 1_000_000
   expect player.press("sh\rus\rf\r").contains("Not logged: can't write logbook")
   expect screens.dialog_rows(player.press("l")) == ["Not logged: can't write logbook"]
-  expect player.press("\x1bw1r\r").contains("1 move,") and Fs.files == saved
+  expect player.press("{esc}w1r\r").contains("1 move,") and Fs.files == saved
 }
 
 test "a saved attempt whose moves break the rules is damage" {
@@ -649,11 +644,11 @@ test "a saved attempt whose moves break the rules is damage" {
 
   // This reaches for a hold that the real wall of that name doesn't have.
   var player = Player.on(fixtures.short_route(1, :easy))
-  player.make_moves("f")
+  player.climb("f")
   saved = copy Fs.files
   screen = player.press("l\r")
   expect screen.contains("Not logged: logbook is damaged") and screen.contains("0 moves")
-  expect shown_grips(player.make_moves("f")) == [96, 97] and Fs.files == saved
+  expect shown_grips(player.climb("f")) == [96, 97] and Fs.files == saved
   why = player.press("l")
   expect why.contains("easy_1.wall") and why.contains("quit and move that file out")
 }
@@ -661,18 +656,17 @@ test "a saved attempt whose moves break the rules is damage" {
 test "d asks first, and Esc or q leaves the list as it was, however it was scrolled" {
   var player = Player.with_fifty_projects()
   saved = copy Fs.files
-  before = player.press("l" + page_down.repeat(5) + "\x1b[A".repeat(3))
+  before = player.press("l" + page_down.repeat(5) + up.repeat(3))
   question = player.press("d")
   expect question.contains("Give up easy wall 4?")
-  expect player.press("\x1b[B\x1b[C{page_up}dhs ") == question
-  expect player.press(each("\x1b", "q")) == before and Fs.files == saved
-  expect player.press("\x1b[Bd").contains("Give up easy wall 3?")
+  expect player.press("{down}{right}{page_up}dhs ") == question
+  expect player.press(each(esc, "q")) == before and Fs.files == saved
+  expect player.press("{down}d").contains("Give up easy wall 3?")
 }
 
 test "giving up chooses the row below, or else the row above" {
   var player = Player.with_fifty_projects()
-  (keys, gone, chosen) =
-    each(("", 50, 49), ("\x1b[B".repeat(30), 20, 19), (page_down.repeat(5), 1, 2))
+  (keys, gone, chosen) = each(("", 50, 49), (down.repeat(30), 20, 19), (page_down.repeat(5), 1, 2))
   rows = logbook_rows(player.press("l{keys}d" + each("\r", "\n")))
   expect not rows.has("easy {gone} 1 2 project unfinished")
   expect rows.has("easy {chosen} 1 2 project unfinished")
@@ -685,9 +679,9 @@ test "giving up the wall that I'm on puts me on the ground, and only playing lis
   player.press(each("f\r", "f\rj", "f\ru", "h", "f\rvvv\r", "f\rs\r"))
   empty = player.press("ld\r")
   expect empty.contains("No walls to list.") and player.press("d") == empty
-  expect player.press("\x1b") == start.replace("Attempt 1, ONSIGHT", "Attempt 2, REDPOINT")
-  expect player.press("usf\x1bl") == empty
-  player.press("\x1b" + each("f\r", "h"))
+  expect player.press(esc) == start.replace("Attempt 1, ONSIGHT", "Attempt 2, REDPOINT")
+  expect player.press("usf{esc}l") == empty
+  player.press(esc + each("f\r", "h"))
   expect logbook_rows(player.press("l"))[1..] == ["easy 1 2 22 project unfinished"]
 }
 
@@ -697,8 +691,8 @@ test "giving up another wall leaves my climb as it was, even if its seed or grad
   player.visit(seed, grade, "f\r")
   player.visit(1, :easy, "r\rf")
   before = player.press("")
-  expect logbook_rows(player.press("l\x1b[Bd\r"))[1..] == ["easy 1 1 2 project unfinished"]
-  expect player.press("\x1b") == before
+  expect logbook_rows(player.press("l{down}d\r"))[1..] == ["easy 1 1 2 project unfinished"]
+  expect player.press(esc) == before
 }
 
 test "on a wall that I've topped, d only says so, until the next key" {
@@ -719,7 +713,7 @@ test "if giving up can't be saved, the list says so, and what's saved is left un
   Fs.free_bytes = 0
   expect screens.dialog_rows(player.press("ld\r")) == ["Not logged: can't write logbook"]
   Fs.free_bytes = 1_000_000
-  expect player.press("d\r\x1bf\r").contains("1 move,") and Fs.files == saved
+  expect player.press("d\r{esc}f\r").contains("1 move,") and Fs.files == saved
 }
 
 const folder: Path = "/data/one-hold"
@@ -795,7 +789,7 @@ test "a file that's in the way of saving is named" {
     "easy_0.wall" => {
       (started, _lock) = Player.start()
       var earlier = started
-      earlier.make_moves("r")
+      earlier.climb("r")
       file_details.chmod("{folder}/{name}", 0o444)
     }
     "trial" => io.make_folders("{folder}/{name}")
@@ -804,7 +798,7 @@ test "a file that's in the way of saving is named" {
 
   (started, _lock) = Player.start()
   var player = started
-  expect player.make_moves("r").contains("Not logged: can't write logbook")
+  expect player.climb("r").contains("Not logged: can't write logbook")
   expect screens.dialog_rows(player.press("l")).has(name)
 }
 
@@ -822,7 +816,7 @@ test "no file is blamed for a folder that can't be written" {
   run_as_written()
   (started, _lock) = Player.start()
   var player = started
-  player.make_moves("r")
+  player.climb("r")
   file_details.chmod(folder, 0o555)
   expect screens.dialog_rows(player.press("r\rl")) == ["Not logged: can't write logbook"]
 }
@@ -871,7 +865,7 @@ fn Meddling.apply(self, older: [u8]) {
 fn Player.expect_changed(edit self, keys: Str) {
   before = copy Fs.files
   expect @press(keys).contains("Not logged: logbook has changed")
-  @press("\x1b")
+  @press(esc)
   @visit(2, :easy, "r\r")
   expect @press("").contains(" 1 move,") and Fs.files == before
 }
@@ -881,14 +875,14 @@ test "any save is refused just when its file isn't as this run read it or last s
   run_as_written()
   (first_run, first_lock) = Player.start()
   var player = first_run
-  player.make_moves("r")
+  player.climb("r")
   older = io.read(wall_file)
-  player.make_moves("r")
+  player.climb("r")
   _ = take first_lock
 
   (second_run, _lock) = Player.start()
   player = second_run
-  if each(false, true) { player.make_moves("r") }
+  if each(false, true) { player.climb("r") }
   (meddling, keys) = (each(Meddling.all), saving_keys[each(0..saving_keys.size)])
   meddling.apply(older)
   if meddling.is_change {
@@ -935,7 +929,7 @@ test "however the folder is replaced, any save is refused, and only a new copy l
   run_as_written()
   (first_run, _first_lock) = Player.start()
   var first = first_run
-  first.make_moves("r")
+  first.climb("r")
   each(Replacement.all).apply()
   (second_run, _second_lock) = Player.start()
   var second = second_run
@@ -945,7 +939,7 @@ test "however the folder is replaced, any save is refused, and only a new copy l
   first.visit(seed, :easy, "")
   first.expect_changed(keys)
   expect screens.dialog_rows(first.press("l")) == ["Not logged: logbook has changed"]
-  expect second.make_moves("f j").contains("New best!")
+  expect second.climb("f j").contains("New best!")
 }
 
 test "a folder that's gone isn't made again" {
