@@ -9,6 +9,8 @@ import ./screens
 
 const line = "v n f j v n j v f n j vv n f v n j f"
 const easy_1 = "-g easy -s 1"
+const hard_1 = "-g hard -s 1"
+const longest_seed = "-g moderate -s -9223372036854775808"
 const nothing_topped = "Walls topped: 0 Hardest clean: none"
 
 // One running copy, on the smallest terminal.
@@ -57,10 +59,13 @@ fn saved_files() -> Map<Text, List<u8>> {
   scenarios.main_host().edit_disk((edit disk) => copy disk.files)
 }
 
-const home: List<Str> = ["HOME=/me"]
+// Runs the scene on a machine that has the program, and nothing saved.
+fn on_new_machine(environment: [Str] = ["HOME=/me"], scene: fn()) {
+  scenarios.run(main.main, autostart: false, settings: environment, scene)
+}
 
 test "an ONSIGHT isn't beaten by a shorter REDPOINT" with scenarios {
-  scenarios.run(main.main, autostart: false, settings: home, () => {
+  on_new_machine(() => {
     run = Evening.start()
     run.press("usf{esc}")
     expect run.logbook() == [nothing_topped]
@@ -75,7 +80,7 @@ test "an ONSIGHT isn't beaten by a shorter REDPOINT" with scenarios {
 }
 
 test "better style is a new best, and so are fewer moves, but a tie isn't" with scenarios {
-  scenarios.run(main.main, autostart: false, settings: home, () => {
+  on_new_machine(() => {
     run = Evening.start()
     run.press("h{esc}")
     run.climb(line, ["TOPPED OUT! AIDED", "You took 18 moves"])
@@ -88,7 +93,7 @@ test "better style is a new best, and so are fewer moves, but a tie isn't" with 
 
 test "a fall outlasts a kill or Ctrl-C, with every move to rewind" with scenarios {
   is_killed = each(true, false)
-  scenarios.run(main.main, autostart: false, settings: home, () => {
+  on_new_machine(() => {
     first = Evening.start()
     fall = first.climb("f vvv", ["Your right foot slipped"])
     if is_killed { first.process.signal(:kill) } else { first.press(ctrl_c) }
@@ -103,7 +108,7 @@ test "a fall outlasts a kill or Ctrl-C, with every move to rewind" with scenario
 }
 
 test "an attempt waits until I agree to start over" with scenarios {
-  scenarios.run(main.main, autostart: false, settings: home, () => {
+  on_new_machine(() => {
     first = Evening.start()
     first.climb("f")
     left = first.press("s{esc}", [" 1 move,", "Attempt 1, ONSIGHT"])
@@ -118,7 +123,7 @@ test "an attempt waits until I agree to start over" with scenarios {
 }
 
 test "a rewind from the top reopens the attempt, and its ascent stays logged" with scenarios {
-  scenarios.run(main.main, autostart: false, settings: home, () => {
+  on_new_machine(() => {
     first = Evening.start()
     first.climb(line, ["TOPPED OUT! ONSIGHT"])
     first.press("u", ["17 moves", "Attempt 1, DOGGED"])
@@ -133,11 +138,9 @@ test "a rewind from the top reopens the attempt, and its ascent stays logged" wi
 
 test "each wall keeps its own attempt, and only playing changes their order" with scenarios {
   set_time_limit(120s)
-  scenarios.run(main.main, autostart: false, settings: home, () => {
-    first = Evening.start()
-    first.climb("f")
-    first.quit()
-    run = Evening.start("-g hard -s 1")
+  on_new_machine(() => {
+    climb_and_quit("f")
+    run = Evening.start(hard_1)
     run.press("", ["Attempt 1, ONSIGHT"])
     run.climb("f")
     expect run.grips() == [98, 97]
@@ -153,10 +156,10 @@ test "each wall keeps its own attempt, and only playing changes their order" wit
 
 test "a logbook that's in use or damaged is left untouched, and I can still climb" with scenarios {
   set_time_limit(120s)
-  scenarios.run(main.main, autostart: false, settings: home, () => {
+  on_new_machine(() => {
     first = Evening.start()
     first.climb("f")
-    second = Evening.start("-g hard -s 1")
+    second = Evening.start(hard_1)
     second.press("", ["Not logged: logbook is in use"])
     expect not second.climb("f").contains("Attempt") and second.grips() == [98, 97]
     first.climb("r", ["Attempt 1, ONSIGHT"])
@@ -178,8 +181,8 @@ test "a logbook that's in use or damaged is left untouched, and I can still clim
 }
 
 test "the longest seed can be read in full at 80 by 21" with scenarios {
-  scenarios.run(main.main, autostart: false, settings: home, () => {
-    run = Evening.start("-g moderate -s -9223372036854775808")
+  on_new_machine(() => {
+    run = Evening.start(longest_seed)
     screen = run.climb("r", ["Wall -9223372036854775808,", "moderate", "Attempt 1, ONSIGHT"])
     expect not screen.contains("…")
     expect run.logbook()[1..] == ["moderate -9223372036854775808 1 24 project unfinished"]
@@ -189,13 +192,9 @@ test "the longest seed can be read in full at 80 by 21" with scenarios {
 // A random seed is never negative.
 test "a wall is random unless there are no options and the last one is unfinished" with scenarios {
   (last_keys, options) = each(("r\r", "-g easy"), ("r\rs\r", ""), ("h\r".repeat(40), ""))
-  scenarios.run(main.main, autostart: false, settings: home, () => {
-    for (wall, keys) in [("-s -1", "r\r"), ("-s -2", last_keys)] {
-      earlier = Evening.start(wall)
-      earlier.press(keys)
-      earlier.quit()
-    }
-
+  on_new_machine(() => {
+    climb_and_quit("r", "-s -1")
+    press_and_quit(last_keys, "-s -2")
     screen = Evening.start(options).press("", [", easy", " 0 moves", "Attempt 1, ONSIGHT"])
     expect not screen.contains("Wall -")
   })
@@ -207,12 +206,8 @@ const hard_project = "hard 1 1 37 project unfinished"
 
 // Leaves the logbook open over moderate 1, with hard 1 chosen, above easy 1.
 fn Evening.with_two_projects() -> Evening {
-  for wall in [easy_1, "-g hard -s 1"] {
-    earlier = Evening.start(wall)
-    earlier.climb("f")
-    earlier.quit()
-  }
-
+  climb_and_quit("f")
+  climb_and_quit("f", hard_1)
   run = Evening.start("-g moderate -s 1")
   expect run.rows_after("l") == [hard_project, easy_project]
   run
@@ -222,7 +217,7 @@ fn Evening.rows_after(self, keys: Str) -> List<Text> { screens.logbook_rows(@pre
 
 test "a project is kept unless I agree, and d does nothing on the wall" with scenarios {
   set_time_limit(120s)
-  scenarios.run(main.main, autostart: false, settings: home, () => {
+  on_new_machine(() => {
     run = Evening.with_two_projects()
     for refusal in [esc, "q"] {
       run.press("d", ["Give up hard wall 1?"])
@@ -236,7 +231,7 @@ test "a project is kept unless I agree, and d does nothing on the wall" with sce
 
 test "a project stays given up after a kill, and its next attempt is no ONSIGHT" with scenarios {
   set_time_limit(120s)
-  scenarios.run(main.main, autostart: false, settings: home, () => {
+  on_new_machine(() => {
     first = Evening.with_two_projects()
     expect first.rows_after("d\r") == [easy_project]
     first.process.signal(:kill)
@@ -245,7 +240,7 @@ test "a project stays given up after a kill, and its next attempt is no ONSIGHT"
     expect second.grips() == [96, 97] and second.logbook()[1..] == [easy_project]
     second.quit()
 
-    third = Evening.start("-g hard -s 1")
+    third = Evening.start(hard_1)
     third.press("usf{esc}", [" 0 moves", "Attempt 2, REDPOINT"])
     expect third.logbook()[1..] == [easy_project]
     third.climb("f")
@@ -256,7 +251,7 @@ test "a project stays given up after a kill, and its next attempt is no ONSIGHT"
 
 test "with every project given up, the list is empty and the next wall is random" with scenarios {
   set_time_limit(120s)
-  scenarios.run(main.main, autostart: false, settings: home, () => {
+  on_new_machine(() => {
     run = Evening.with_two_projects()
     expect run.rows_after("{down}d\r") == [hard_project]
     empty = run.press("d\r", ["No walls to list."])
@@ -269,7 +264,7 @@ test "with every project given up, the list is empty and the next wall is random
 
 test "giving up a project leaves the other rows, and the climb that I'm on" with scenarios {
   set_time_limit(120s)
-  scenarios.run(main.main, autostart: false, settings: home, () => {
+  on_new_machine(() => {
     run = Evening.with_two_projects()
     run.press(esc)
     left = run.climb("f", ["Wall 1, moderate", " 1 move,"])
@@ -281,7 +276,7 @@ test "giving up a project leaves the other rows, and the climb that I'm on" with
 }
 
 test "a wall that I've topped can't be given up, even with an unfinished attempt" with scenarios {
-  scenarios.run(main.main, autostart: false, settings: home, () => {
+  on_new_machine(() => {
     run = Evening.start()
     run.climb("{line} sf")
     refusal = run.press("ld", ["Only a project can be given up."])
@@ -296,10 +291,8 @@ test "a wall that I've topped can't be given up, even with an unfinished attempt
 }
 
 test "the list's keys, and the question about the longest seed, fit at 80 by 21" with scenarios {
-  scenarios.run(main.main, autostart: false, settings: home, () => {
-    first = Evening.start("-g moderate -s -9223372036854775808")
-    first.climb("r")
-    first.quit()
+  on_new_machine(() => {
+    climb_and_quit("r", longest_seed)
     run = Evening.start()
     expect screens.dialog_rows(run.press("l")).last()
       == "↑ ↓ PgUp PgDn choose a wall Enter opens it d gives it up Esc closes"
@@ -308,13 +301,10 @@ test "the list's keys, and the question about the longest seed, fit at 80 by 21"
 }
 
 test "a wall is random if the first row that's still listed isn't unfinished" with scenarios {
-  scenarios.run(main.main, autostart: false, settings: home, () => {
-    for (wall, keys) in [("-s -1", "r\r"), ("-s -2", "r\rs\r"), ("-s -3", "r\rld\rq")] {
-      earlier = Evening.start(wall)
-      earlier.press(keys)
-      earlier.quit()
-    }
-
+  on_new_machine(() => {
+    climb_and_quit("r", "-s -1")
+    press_and_quit("r\rs\r", "-s -2")
+    press_and_quit("r\rld\rq", "-s -3")
     expect not Evening.start("").press("", [", easy", " 0 moves"]).contains("Wall -")
   })
 }
@@ -323,24 +313,17 @@ test "a relative XDG_DATA_HOME counts as unset, and a logbook there is left alon
   data_home = each("data", "~/x")
   stray = "{data_home}/one-hold/easy_1.wall"
   setting = "XDG_DATA_HOME={data_home}"
-  scenarios.run(
-    main.main,
-    autostart: false,
-    settings: ["HOME=/me", setting],
-    files: [(stray, "junk")],
-    () => {
-      first = Evening.start()
-      first.climb(line, ["TOPPED OUT! ONSIGHT"])
-      first.quit()
-      Evening.start().press("", ["Attempt 2, REDPOINT"])
-      expect saved_files().keys() == [stray, "/me/.local/share/one-hold/easy_1.wall"]
-      expect scenarios.read_file(stray) == "junk"
-    },
-  )
+  on_new_machine(["HOME=/me", setting], () => {
+    scenarios.write_file(stray, "junk")
+    expect climb_and_quit(line).contains("TOPPED OUT! ONSIGHT")
+    Evening.start().press("", ["Attempt 2, REDPOINT"])
+    expect saved_files().keys() == [stray, "/me/.local/share/one-hold/easy_1.wall"]
+    expect scenarios.read_file(stray) == "junk"
+  })
 }
 
 test "with a relative XDG_DATA_HOME and no HOME, nothing is logged" with scenarios {
-  scenarios.run(main.main, autostart: false, settings: ["XDG_DATA_HOME=data"], () => {
+  on_new_machine(["XDG_DATA_HOME=data"], () => {
     Evening.start().climb("f", ["Not logged: HOME isn't set"])
     expect saved_files().is_empty()
   })
@@ -356,10 +339,16 @@ fn in_shell(commands: fn() fails io.Error) {
   scenarios.main_host().run_function(() => commands() catch e { panic("the shell said {e}") })
 }
 
-fn climb_and_quit(groups: Str, options: Str = easy_1) {
+// A whole evening. Returns the screen as it was just before the quit.
+fn press_and_quit(keys: Str, options: Str = easy_1) -> ignorable Text {
   run = Evening.start(options)
-  run.climb(groups)
+  screen = run.press(keys)
   run.quit()
+  screen
+}
+
+fn climb_and_quit(groups: Str, options: Str = easy_1) -> ignorable Text {
+  press_and_quit(keyboard.moves(groups), options)
 }
 
 test "a stray file, a short one or a link is named, and moving it out mends it" with scenarios {
@@ -370,9 +359,9 @@ test "a stray file, a short one or a link is named, and moving it out mends it" 
     ("link", "hard_1.wall", "can't read logbook"),
   )
 
-  scenarios.run(main.main, autostart: false, settings: home, () => {
+  on_new_machine(() => {
     climb_and_quit(line)
-    climb_and_quit("f", "-g hard -s 1")
+    climb_and_quit("f", hard_1)
     in_shell(() => match fault {
       "stray" => io.copy_file("{folder}/easy_1.wall", "{folder}/{name}")
       "short" => io.save("{folder}/{name}", io.read("{folder}/{name}")[..5])
@@ -396,7 +385,7 @@ test "a stray file, a short one or a link is named, and moving it out mends it" 
 
 test "the longest name of a bad file can be read in full at 80 by 21" with scenarios {
   name = "x".repeat(250) + ".wall"
-  scenarios.run(main.main, autostart: false, settings: home, () => {
+  on_new_machine(() => {
     scenarios.write_file("{folder.display()}/{name}", "junk")
     run = Evening.start()
     wall = run.press("", ["Not logged: logbook is damaged"])
@@ -420,7 +409,7 @@ fn restore() {
 test "a backup that's restored before my first move or hint is kept" with scenarios {
   set_time_limit(120s)
   is_hint = each(false, true)
-  scenarios.run(main.main, autostart: false, settings: home, () => {
+  on_new_machine(() => {
     back_up()
     run = Evening.start()
     restore()
@@ -447,7 +436,7 @@ test "a backup that's restored before my first move or hint is kept" with scenar
 test "a rewind, starting over and giving up all keep a restored backup" with scenarios {
   set_time_limit(120s)
   keys = each("u", "s\r", "ld\r")
-  scenarios.run(main.main, autostart: false, settings: home, () => {
+  on_new_machine(() => {
     back_up()
     run = Evening.start()
     run.climb("f")
@@ -462,10 +451,10 @@ test "a rewind, starting over and giving up all keep a restored backup" with sce
 
 test "a restored wall stops the logging only when that wall is saved" with scenarios {
   set_time_limit(120s)
-  scenarios.run(main.main, autostart: false, settings: home, () => {
+  on_new_machine(() => {
     back_up()
     climb_and_quit("f")
-    run = Evening.start("-g hard -s 1")
+    run = Evening.start(hard_1)
     restore()
     run.climb("f", ["Attempt 1, ONSIGHT"])
     expect run.grips() == [98, 97]
@@ -486,8 +475,8 @@ fn replace_folder() {
 
 test "a copy whose folder was replaced writes nothing, and a new copy logs" with scenarios {
   set_time_limit(120s)
-  (options, is_left_open) = each((easy_1, false), ("-g hard -s 1", true))
-  scenarios.run(main.main, autostart: false, settings: home, () => {
+  (options, is_left_open) = each((easy_1, false), (hard_1, true))
+  on_new_machine(() => {
     first = Evening.start(options)
     replace_folder()
     second = Evening.start()
