@@ -6,28 +6,27 @@ import system { FakeDisk, FakeEnv }
 import extra/tui { Frame, Run }
 import ./ascent
 import ./climb
-import ./fixtures
+import ./fixtures { short_route }
 import ./holds
 import ./keyboard { backspace, ctrl_h, down, esc, left, page_down, page_up, right, up }
 import ./pose { Pose }
 import ./screens { Picture, logbook_rows, shown_grips }
-import ./setter { Grade }
+import ./setter { Grade, set_route }
 
 with Env = FakeEnv.new(), Fs, Disk, FileInfo, FileControl = FakeDisk.new()
 
-type Player { app: App, session: ui.Session }
+// One run of the program, on the smallest terminal.
+type Player { app: App, session: ui.Session, lock: io.Lock? }
 
-fn Player.new(seed: Int, grade: Grade) -> Player { Player.on(setter.set_route(seed, grade)) }
-
-// Each player has an empty logbook of their own.
-fn Player.on(route: Route) -> Player {
-  path: Path = "./book {io.list_names(".").size}"
-  (book, files) = storage.load(path, storage.lock(path))
-  Player {
-    app: App.new(:logging(book, files), route),
-    session: ui.Session.new((min_columns, min_rows)),
-  }
+// Opens the saved logbook, as main does. Two players need a `data_home` each if both are to log.
+fn Player.on(route: Route, data_home: Str = "/data") -> Player {
+  Env.vars["XDG_DATA_HOME"] = data_home
+  (opened, lock) = keeper.open()
+  Player { app: App.new(opened, route), session: ui.Session.new((min_columns, min_rows)), lock }
 }
+
+// Lets go of the logbook, for a later run to open.
+fn Player.leave(edit self) { @lock = none }
 
 // Returns the text on the screen after these keys, once the figure has stopped moving.
 fn Player.press(edit self, keys: Str) -> ignorable Text {
@@ -58,7 +57,7 @@ fn Player.play(edit self, move: climb.Move) {
 }
 
 test "the keys pick a limb, aim it both ways, and cancel" {
-  var player = Player.new(1, :easy)
+  var player = Player.on(set_route(1, :easy))
   expect player.press("j").contains("Right hand to") and player.press("").contains(" 1/")
   expect player.press(right).contains(" 2/")
   expect player.press(left).contains(" 1/")
@@ -72,14 +71,14 @@ test "the keys pick a limb, aim it both ways, and cancel" {
 }
 
 test "a line feed commits the move, once" {
-  var player = Player.new(1, :easy)
+  var player = Player.on(set_route(1, :easy))
   screen = player.press("f\n")
   expect screen.contains("2.1 of 5.0 m, 1 move, par 22") and shown_grips(screen) == [96, 97]
 }
 
 test "after any two keys, a line feed does just what Enter does" {
   keys = ["f", "n", "r", "h", "u", "?", "w", "\r", esc, page_up]
-  var main_key = Player.on(fixtures.short_route()), keypad = Player.on(fixtures.short_route())
+  var main_key = Player.on(short_route()), keypad = Player.on(short_route(), "/other")
   for key in [keys[each(0..keys.size)], keys[each(0..keys.size)]] {
     main_key.press(key)
     keypad.press(key)
@@ -102,7 +101,7 @@ test "wherever I am, a key does the same however the terminal sends it" (seed: I
   set_time_limit(120s)
   ways_around = ["f", "n", "r\r", "n\r", "h", "?", "w", "s", "l", "ld", esc, esc, page_up]
   var rng = random.new(seed)
-  var usual = Player.on(fixtures.short_route()), other = Player.on(fixtures.short_route())
+  var usual = Player.on(short_route()), other = Player.on(short_route(), "/other")
   for _ in 0..15 {
     keys = ways_around[rng.below(ways_around.size)]
     expect other.press(keys) == usual.press(keys)
@@ -112,7 +111,7 @@ test "wherever I am, a key does the same however the terminal sends it" (seed: I
 }
 
 test "a Backspace that's sent as byte 8 rewinds a fall and a move, and is no hint" {
-  var player = Player.new(1, :easy)
+  var player = Player.on(set_route(1, :easy))
   expect player.climb("f vvv").contains("YOU FELL")
   one_move = player.press(ctrl_h)
   expect one_move.contains(" 1 move,") and shown_grips(one_move) == [96, 97]
@@ -128,7 +127,7 @@ test "a Backspace that's sent as byte 8 rewinds a fall and a move, and is no hin
 }
 
 test "a route can be climbed with the keys" {
-  var player = Player.new(4, :moderate)
+  var player = Player.on(set_route(4, :moderate))
   for move in copy player.app.game().route.line {
     expect not player.press("").contains("TOPPED OUT")
     player.play(move)
@@ -159,7 +158,7 @@ fn runs_without_style(frame: Frame) -> List<List<Run>> {
 
 test "the screen's preview is honest, and rewinding brings the same screen back" {
   set_time_limit(120s)
-  var player = Player.new(5, each(Grade.hard, Grade.extreme)), rng = random.new(1)
+  var player = Player.on(set_route(5, each(Grade.hard, Grade.extreme))), rng = random.new(1)
   var seen = Set<Text>()
   for move in copy player.app.game().route.line {
     (before, moves_made) = (player.press(""), player.app.game().past.size)
@@ -190,7 +189,7 @@ test "the screen's preview is honest, and rewinding brings the same screen back"
 }
 
 test "a hint previews a move, and leaves it for the player to commit" {
-  var player = Player.new(1, :easy)
+  var player = Player.on(set_route(1, :easy))
   screen = player.press("h")
   expect screen.contains("Hint: this leads")
     and screen.contains("SAFE")
@@ -200,7 +199,7 @@ test "a hint previews a move, and leaves it for the player to commit" {
 }
 
 test "help explains every kind of hold, and no key moves the climber behind it" {
-  var player = Player.new(1, :easy)
+  var player = Player.on(set_route(1, :easy))
   before = player.press("j")
   page = player.press("?")
   for kind in holds.Kind.all { expect page.contains("{kind.glyph} {kind.name}") }
@@ -227,7 +226,7 @@ const help_words: List<Text> = [
 ]
 
 test "each page of the help can be read at once, on any terminal that's big enough to play on" {
-  var player = Player.on(fixtures.short_route())
+  var player = Player.on(short_route())
   player.session.resize((each(80, 81, 200), each(21..=26)))
   page = player.press("?")
   inside = page.lines().filter_map(line => line.split_text("│").get(1)).join(" ")
@@ -250,7 +249,7 @@ test "each page of the help can be read at once, on any terminal that's big enou
 }
 
 test "a new wall is only set once a grade is chosen" {
-  var player = Player.new(1, :easy)
+  var player = Player.on(set_route(1, :easy))
   before = player.press("j\r")
   expect player.press("w").contains("extreme")
   expect player.press(esc) == before
@@ -261,7 +260,7 @@ test "a new wall is only set once a grade is chosen" {
 }
 
 test "the player can look at the whole wall, and the next key looks back" {
-  var player = Player.new(1, each(Grade.all))
+  var player = Player.on(set_route(1, each(Grade.all)))
   before = player.press("j")
   expect not before.contains("★")
   expect player.press(page_up.repeat(9)).contains("★")
@@ -270,19 +269,19 @@ test "the player can look at the whole wall, and the next key looks back" {
 }
 
 test "the top can be looked at after a fall" {
-  var player = Player.new(0, :moderate)
+  var player = Player.on(set_route(0, :moderate))
   expect player.press("nnnn\rh\rff\rvv\rh\rh\rvvvv\rnn\rh\rh\rfff\r").contains("YOU FELL")
   expect player.press(page_up.repeat(9)).contains("★")
 }
 
 test "the ground can be looked at from just off it" {
-  var player = Player.new(24, :hard)
+  var player = Player.on(set_route(24, :hard))
   player.press("h\rh\r")
   expect player.press(page_down.repeat(9)).contains("▀")
 }
 
 test "on a tall terminal, the first press of Page Up or Page Down moves the picture" {
-  var player = Player.new(1, :extreme)
+  var player = Player.on(set_route(1, :extreme))
   player.session.resize((80, 40))
   bottom = player.press("")
   expect player.press(page_up) != bottom
@@ -329,7 +328,7 @@ test "wherever the climber is, each page key shows more of the wall until its en
   starts_upward: Bool,
 ) {
   set_time_limit(120s)
-  route = setter.set_route(5, :hard)
+  route = set_route(5, :hard)
   var player = Player.on(route)
   player.session.resize((columns, rows))
   for move in route.line[..Int(moves) % (route.line.size + 1)] {
@@ -353,7 +352,7 @@ test "wherever the climber is, each page key shows more of the wall until its en
 }
 
 test "a terminal that's too small says so, and the climb waits" {
-  var player = Player.new(1, :easy)
+  var player = Player.on(set_route(1, :easy))
   before = player.press("j")
   player.session.resize(each((79, 24), (80, 20)))
   expect player.press("\r").contains("at least 80 by 21")
@@ -364,7 +363,7 @@ test "a terminal that's too small says so, and the climb waits" {
 }
 
 test "a move is played out from the old stance to the new, and a rewind plays it back" {
-  var player = Player.new(1, :easy)
+  var player = Player.on(set_route(1, :easy))
   player.press("h")
   for key in ["\r", "u"] {
     from = player.app.game().climber.stance
@@ -386,12 +385,7 @@ test "whatever is typed, cancelling and rewinding bring back the screen, colors 
 ) {
   set_time_limit(120s)
   var rng = random.new(seed)
-  var player = if seed % 2 == 0 {
-    Player.new(seed, :easy)
-  } else {
-    Player.on(fixtures.short_route())
-  }
-
+  var player = Player.on(if seed % 2 == 0 { set_route(seed, :easy) } else { short_route() })
   player.press("")
   var seen: List<List<List<Run>>> = [runs_without_style(player.frame())]
   for _ in 0..40 {
@@ -421,7 +415,7 @@ test "whatever is typed, cancelling and rewinding bring back the screen, colors 
 }
 
 test "a win can be rewound, one hand at a time" {
-  var player = Player.on(fixtures.short_route())
+  var player = Player.on(short_route())
   (start, one_hand) = (player.press(""), player.press("f\r"))
   expect not one_hand.contains("TOPPED OUT") and player.press("j\r").contains("TOPPED OUT")
   expect player.press("u") == one_hand.replace("ONSIGHT", "DOGGED")
@@ -429,7 +423,7 @@ test "a win can be rewound, one hand at a time" {
 }
 
 test "after a fall, the hint's count of rewinds leads back to a way up" {
-  var player = Player.on(fixtures.short_route())
+  var player = Player.on(short_route())
   expect player.press("r\r".repeat(15)).contains("YOU FELL")
   expect player.press("h").contains("Hint: rewind 4 moves.")
   expect player.press("uuuh").contains("Hint: rewind 1 move.")
@@ -451,7 +445,7 @@ fn Player.follow_hints_to_the_top(edit self) {
 
 test "a hint climbs on where rewinding would be shorter" {
   set_time_limit(120s)
-  var player = Player.new(1, :hard)
+  var player = Player.on(set_route(1, :hard))
   (moves, grips) = each(("f", [98, 97]), ("f r r", [100, 100]))
   expect shown_grips(player.climb(moves)) == grips
   player.follow_hints_to_the_top()
@@ -459,14 +453,14 @@ test "a hint climbs on where rewinding would be shorter" {
 
 test "a hint climbs on after ten moves off the setter's line" {
   set_time_limit(120s)
-  var player = Player.new(2, :severe)
+  var player = Player.on(set_route(2, :severe))
   expect shown_grips(player.climb("n vvv j f vv r v nnn vv jj")) == [61, 60]
   player.follow_hints_to_the_top()
 }
 
 test "a hint counts back to the last place with a way up, and a fall is one more" {
   set_time_limit(120s)
-  var player = Player.new(4, :extreme)
+  var player = Player.on(set_route(4, :extreme))
   expect shown_grips(player.climb("v nn f jj j n v n")) == [34, 59]
   expect player.press("h").contains("Hint: this leads to the top.")
   player.press(esc)
@@ -479,7 +473,7 @@ test "a hint counts back to the last place with a way up, and a fall is one more
 
 test "a hint asks for one rewind where one is enough" {
   set_time_limit(120s)
-  var player = Player.new(3, :extreme)
+  var player = Player.on(set_route(3, :extreme))
   expect shown_grips(player.climb("n f r vv nn jjj f vvv v n")) == [6, 32]
   expect player.press("h").contains("Hint: rewind 1 move.")
   player.press("u")
@@ -487,7 +481,7 @@ test "a hint asks for one rewind where one is enough" {
 }
 
 test "q quits from a terminal that's too small" {
-  var player = Player.new(1, :easy)
+  var player = Player.on(set_route(1, :easy))
   player.session.resize((40, 10))
   player.press("x")
   expect not player.session.has_quit()
@@ -496,7 +490,7 @@ test "q quits from a terminal that's too small" {
 }
 
 test "the panel shows the style so far" {
-  var player = Player.new(1, :easy)
+  var player = Player.on(set_route(1, :easy))
   (keys, style) = each(
     ("", "ONSIGHT"),
     ("uffvr{esc}u", "ONSIGHT"),
@@ -512,19 +506,19 @@ test "the panel shows the style so far" {
 }
 
 test "topping out names the style, which h can't spoil, since there's no hint to give" {
-  var player = Player.on(fixtures.short_route())
+  var player = Player.on(short_route())
   top = player.climb("f j")
   expect top.contains("TOPPED OUT! ONSIGHT") and player.press("h") == top
 }
 
 test "s does nothing before an attempt begins" {
-  var player = Player.new(1, :easy)
+  var player = Player.on(set_route(1, :easy))
   before = player.press("uf")
   expect player.press("s") == before
 }
 
 test "s asks before it drops an unfinished attempt, even one that's on the ground" {
-  var player = Player.new(1, :easy)
+  var player = Player.on(set_route(1, :easy))
   start = player.press("")
   before = player.press(each("f\r", "f\rj", "f\ru", "h{esc}", "f\rvvv\r"))
   question = player.press("s")
@@ -536,7 +530,7 @@ test "s asks before it drops an unfinished attempt, even one that's on the groun
 }
 
 test "s doesn't ask at the top, unless a rewind has reopened the attempt" {
-  var player = Player.on(fixtures.short_route())
+  var player = Player.on(short_route())
   player.climb("f j")
   expect player.press("s").contains("Attempt 2, REDPOINT")
   expect player.climb("f j").contains("TOPPED OUT! REDPOINT")
@@ -544,7 +538,7 @@ test "s doesn't ask at the top, unless a rewind has reopened the attempt" {
 }
 
 test "topping out says New best, or else shows the best" {
-  var player = Player.on(fixtures.short_route())
+  var player = Player.on(short_route())
   ascents: List<(Str, Str)> = [
     ("h{esc}f\rj\r", "New best"),
     ("sr\rr\ruf\rj\r", "New best"),
@@ -563,7 +557,7 @@ test "topping out says New best, or else shows the best" {
 }
 
 test "an empty logbook has no rows, and no key moves the climber behind it" {
-  var player = Player.new(1, :easy)
+  var player = Player.on(set_route(1, :easy))
   before = player.press("usf")
   expect logbook_rows(player.press("l")) == ["Walls topped: 0 Hardest clean: none"]
   expect player.press("{down}\r hs{esc}") == before
@@ -571,12 +565,12 @@ test "an empty logbook has no rows, and no key moves the climber behind it" {
 
 // Goes to a short wall with this seed and grade, and types the keys there.
 fn Player.visit(edit self, seed: Int, grade: Grade, keys: Str) {
-  @app.attempt = @app.keeper.attempt_on(fixtures.short_route(seed, grade))
+  @app.attempt = @app.keeper.attempt_on(short_route(seed, grade))
   @press(keys)
 }
 
 test "the logbook has totals, and the walls that were played most recently come first" {
-  var player = Player.on(fixtures.short_route())
+  var player = Player.on(short_route())
   player.visit(1, :hard, "f\rj\r")
   player.visit(2, :extreme, "h\rh\r")
   player.visit(3, :severe, "f\ruf\rj\r")
@@ -597,9 +591,9 @@ test "the logbook has totals, and the walls that were played most recently come 
 
 // The rows are easy walls, from seed 50 down to seed 1.
 fn Player.with_fifty_projects() -> Player {
-  var player = Player.on(fixtures.short_route())
+  var player = Player.on(short_route())
   for seed in 1..=50 {
-    var attempt = Attempt.new(fixtures.short_route(seed), 1)
+    var attempt = Attempt.new(short_route(seed), 1)
     _ = attempt.take_hint()
     _ = player.app.keeper.record(attempt)
   }
@@ -625,7 +619,7 @@ test "arrows and page keys go through the logbook, and Enter opens that wall" {
 
 test "after a save fails, the player climbs on and nothing more is written" {
   run_as_written()
-  var player = Player.on(fixtures.short_route())
+  var player = Player.on(short_route())
   player.climb("f")
   saved = copy Fs.files
   Fs.free_bytes = 0
@@ -643,7 +637,7 @@ test "a saved attempt whose moves break the rules is damage" {
   run_as_written()
 
   // This reaches for a hold that the real wall of that name doesn't have.
-  var player = Player.on(fixtures.short_route(1, :easy))
+  var player = Player.on(short_route(1, :easy))
   player.climb("f")
   saved = copy Fs.files
   screen = player.press("l\r")
@@ -674,7 +668,7 @@ test "giving up chooses the row below, or else the row above" {
 }
 
 test "giving up the wall that I'm on puts me on the ground, and only playing lists it again" {
-  var player = Player.new(1, :easy)
+  var player = Player.on(set_route(1, :easy))
   start = player.press("")
   player.press(each("f\r", "f\rj", "f\ru", "h", "f\rvvv\r", "f\rs\r"))
   empty = player.press("ld\r")
@@ -686,7 +680,7 @@ test "giving up the wall that I'm on puts me on the ground, and only playing lis
 }
 
 test "giving up another wall leaves my climb as it was, even if its seed or grade is the same" {
-  var player = Player.on(fixtures.short_route())
+  var player = Player.on(short_route())
   (seed, grade) = each((1, Grade.hard), (2, Grade.easy))
   player.visit(seed, grade, "f\r")
   player.visit(1, :easy, "r\rf")
@@ -717,14 +711,6 @@ test "if giving up can't be saved, the list says so, and what's saved is left un
 }
 
 const folder: Path = "/data/one-hold"
-
-// Opens the saved logbook, as main does. Hold the lock for as long as the run lasts.
-fn Player.start() -> (Player, io.Lock?) {
-  Env.vars["XDG_DATA_HOME"] = "/data"
-  (log, lock) = keeper.open()
-  session = ui.Session.new((min_columns, min_rows))
-  (Player { app: App.new(log, fixtures.short_route()), session }, lock)
-}
 
 // What a file's name can hold, and how a player would know it on the screen.
 table NamePart | text: Str    | shown: Str {
@@ -773,8 +759,7 @@ test "whatever a bad file is, and whatever it's called, l gives its whole name" 
   if name.is_empty() { (name, shown) = ("easy_1", "easy_1") }
   io.make_folders(folder)
   bad.make("{folder}/{name}.wall")
-  (started, _lock) = Player.start()
-  var player = started
+  var player = Player.on(short_route())
   reason = if bad is :junk | :empty { "logbook is damaged" } else { "can't read logbook" }
   expect player.press("").contains("Not logged: {reason}")
   rows = screens.dialog_rows(player.press("l"))
@@ -787,8 +772,7 @@ test "a file that's in the way of saving is named" {
   name = each("easy_0.wall", "trial", "one-hold")
   match name {
     "easy_0.wall" => {
-      (started, _lock) = Player.start()
-      var earlier = started
+      var earlier = Player.on(short_route())
       earlier.climb("r")
       file_details.chmod("{folder}/{name}", 0o444)
     }
@@ -796,8 +780,7 @@ test "a file that's in the way of saving is named" {
     else => Fs.files["/data/{name}"] = []
   }
 
-  (started, _lock) = Player.start()
-  var player = started
+  var player = Player.on(short_route())
   expect player.climb("r").contains("Not logged: can't write logbook")
   expect screens.dialog_rows(player.press("l")).has(name)
 }
@@ -806,16 +789,14 @@ test "a name that takes the most room still fits at 80 by 21" {
   run_as_written()
   io.make_folders(folder)
   BadFile.junk.make("{folder}/{"\n".repeat(250)}.wall")
-  (started, _lock) = Player.start()
-  var player = started
+  var player = Player.on(short_route())
   rows = screens.dialog_rows(player.press("l"))
   expect rows.join("").contains(`\x0a`.repeat(250) + ".wallTo log again, quit and move")
 }
 
 test "no file is blamed for a folder that can't be written" {
   run_as_written()
-  (started, _lock) = Player.start()
-  var player = started
+  var player = Player.on(short_route())
   player.climb("r")
   file_details.chmod(folder, 0o555)
   expect screens.dialog_rows(player.press("r\rl")) == ["Not logged: can't write logbook"]
@@ -873,15 +854,13 @@ fn Player.expect_changed(edit self, keys: Str) {
 test "any save is refused just when its file isn't as this run read it or last saved it" {
   set_time_limit(120s)
   run_as_written()
-  (first_run, first_lock) = Player.start()
-  var player = first_run
+  var player = Player.on(short_route())
   player.climb("r")
   older = io.read(wall_file)
   player.climb("r")
-  _ = take first_lock
+  player.leave()
 
-  (second_run, _lock) = Player.start()
-  player = second_run
+  player = Player.on(short_route())
   if each(false, true) { player.climb("r") }
   (meddling, keys) = (each(Meddling.all), saving_keys[each(0..saving_keys.size)])
   meddling.apply(older)
@@ -896,8 +875,7 @@ test "any save is refused just when its file isn't as this run read it or last s
 
 test "a wall's first save is refused if anything has taken its file's name" {
   run_as_written()
-  (started, _lock) = Player.start()
-  var player = started
+  var player = Player.on(short_route())
   each(BadFile.all).make(wall_file)
   player.expect_changed(each("r\r", "h"))
   expect screens.dialog_rows(player.press("l")).last() == "easy_0.wall"
@@ -927,12 +905,10 @@ fn Replacement.apply(self) {
 test "however the folder is replaced, any save is refused, and only a new copy logs" {
   set_time_limit(120s)
   run_as_written()
-  (first_run, _first_lock) = Player.start()
-  var first = first_run
+  var first = Player.on(short_route())
   first.climb("r")
   each(Replacement.all).apply()
-  (second_run, _second_lock) = Player.start()
-  var second = second_run
+  var second = Player.on(short_route())
 
   // Wall 1 has no file in either folder.
   (seed, keys) = each((0, "r\r"), (0, "h"), (0, "u"), (0, "s\r"), (0, "ld\r"), (1, "r\r"), (1, "h"))
@@ -944,8 +920,7 @@ test "however the folder is replaced, any save is refused, and only a new copy l
 
 test "a folder that's gone isn't made again" {
   run_as_written()
-  (started, _lock) = Player.start()
-  var player = started
+  var player = Player.on(short_route())
   io.remove(folder)
   player.expect_changed("r\r")
   expect not io.exists(folder)
