@@ -1,6 +1,7 @@
 // Reads a picture of the wall back from its cells, and a dialog's words, as a player would.
 import extra/tui { Color, Frame, Style }
 import ./body { Limb }
+import ./panel
 import ./pose { Pose, Spot }
 import ./setter { Grade }
 
@@ -151,6 +152,15 @@ pub fn logbook_rows(screen: Str) -> List<Text> {
   dialog_rows(screen).filter(row => {
     row.starts_with("Walls topped") or Grade.from_name(row.cut(' ').0) is not none
   })
+}
+
+// The words in the panel of the smallest terminal, with their line breaks taken out.
+pub fn panel_words(screen: Str) -> Text {
+  rows = screen.lines().first_items(20).map(line => {
+    line.pad_end(80).char_list().last_items(panel.width).map(glyph => "{glyph}").join("")
+  })
+
+  rows.join(" ").words().list().join(" ")
 }
 
 // The grip that each bar says will be left, which is the last number on its line.

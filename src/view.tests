@@ -70,6 +70,17 @@ test "the keys pick a limb, aim it both ways, and cancel" {
   expect player.press("\r").contains("0 moves")
 }
 
+test "a limb that can't reach another hold says so, and there's nothing to cycle or commit" {
+  var player = Player.on(set_route(1, :easy))
+  moved = player.climb("vvv")
+  expect moved.contains(" 1 move,") and shown_grips(moved) == [97, 97]
+  stuck = player.press("n")
+  expect screens.panel_words(stuck)
+    .ends_with("Your right foot can't reach another hold. Move a different limb first.")
+  for key in ["n", right, "\r", " "] { expect player.press(key) == stuck }
+  expect player.press(esc).contains("Pick a hand")
+}
+
 test "a line feed commits the move, once" {
   var player = Player.on(set_route(1, :easy))
   screen = player.press("f\n")
@@ -207,6 +218,17 @@ test "help explains every kind of hold, and no key moves the climber behind it" 
   expect player.press("f {esc}") == before
 }
 
+test "up and down turn the help's pages, and closing it leaves my preview as it was" {
+  var player = Player.on(set_route(1, :easy))
+  player.climb("f")
+  preview = player.press("j")
+  expect preview.contains(" 1 move,") and preview.contains("Right hand to")
+  first_page = player.press("?")
+  expect player.press(down).contains("Styles and the logbook")
+  expect player.press(up) == first_page and first_page.contains("How to climb")
+  expect player.press(each("?", "q", "\r")) == preview and not player.session.has_quit()
+}
+
 const help_words: List<Text> = [
   "Get both hands to the ★. Every move costs grip, and a hand with none lets go. Small holds, "
     + "poor footing and leaning out past your feet all cost more, and one hand pays double while "
@@ -257,6 +279,18 @@ test "a new wall is only set once a grade is chosen" {
   expect screen.contains(", hard")
     and screen.contains("0 moves")
     and not screen.contains("New wall")
+}
+
+test "only a grade's number sets a new wall, and q closes a question without quitting" {
+  var player = Player.on(set_route(1, :easy))
+  before = player.climb("f")
+  expect ["Wall 1, easy", " 1 move,", "Attempt 1, ONSIGHT"].all(text => before.contains(text))
+  grades = player.press("w")
+  expect grades.contains("New wall")
+  for key in ["0", "6", "\r", " "] { expect player.press(key) == grades }
+  expect player.press("q") == before
+  expect player.press("s").contains("Start over?")
+  expect player.press("q") == before and not player.session.has_quit()
 }
 
 test "the player can look at the whole wall, and the next key looks back" {

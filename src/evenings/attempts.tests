@@ -49,6 +49,31 @@ test "a rewind from the top reopens the attempt, and its ascent stays logged" {
   })
 }
 
+test "opening the wall that I've just topped puts me on the ground" {
+  on_new_machine(() => {
+    run = Evening.start()
+    run.climb(line, ["TOPPED OUT!"])
+    run.press("l\r", ["Wall 1, easy", " 0 moves", "Attempt 2, REDPOINT"])
+    expect run.grips() == [100, 100]
+  })
+}
+
+test "a move that's only previewed isn't saved" {
+  on_new_machine(() => {
+    expect press_and_quit("f\rj").contains("Right hand to")
+    run = Evening.start("")
+    run.press("", ["Wall 1, easy", " 1 move,", "Attempt 1, ONSIGHT", "Pick a hand"])
+    expect run.grips() == [96, 97]
+  })
+}
+
+test "a hint is saved, though the move that it previews isn't" {
+  on_new_machine(() => {
+    press_and_quit("h")
+    Evening.start("").press("", ["Wall 1, easy", " 0 moves", "Attempt 1, AIDED", "Pick a hand"])
+  })
+}
+
 test "a fall outlasts a kill or Ctrl-C, with every move to rewind" {
   is_killed = each(true, false)
   on_new_machine(() => {

@@ -23,6 +23,11 @@ fn in_shell(commands: fn() fails io.Error) {
   scenarios.main_host().run_function(() => commands() catch e { panic("the shell said {e}") })
 }
 
+fn move_and_leave_link(from: Path, to: Path) {
+  io.rename(from, to)
+  file_details.make_symlink(to, from)
+}
+
 fn back_up() {
   climb_and_quit(line)
   in_shell(() => io.rename(folder, aside))
@@ -100,10 +105,7 @@ test "a stray file, a short one or a link is named, and moving it out mends it" 
     in_shell(() => match fault {
       "stray" => io.copy_file("{folder}/easy_1.wall", "{folder}/{name}")
       "short" => io.save("{folder}/{name}", io.read("{folder}/{name}")[..5])
-      else => {
-        io.rename("{folder}/hard_1.wall", "/me/hard_1.wall")
-        file_details.make_symlink("/me/hard_1.wall", "{folder}/hard_1.wall")
-      }
+      else => move_and_leave_link("{folder}/hard_1.wall", "/me/hard_1.wall")
     })
 
     before = saved_files()
@@ -185,6 +187,35 @@ test "a restored wall stops the logging only when that wall is saved" {
     run.climb("j", [changed])
     run.quit()
     expect Evening.start().logbook()[1..] == [onsight_row, hard_project]
+  })
+}
+
+test "a wall's file that becomes a link out of the folder is named, and isn't written through" {
+  on_new_machine(() => {
+    run = Evening.start()
+    run.climb("f")
+    in_shell(() => move_and_leave_link("{folder}/easy_1.wall", "/me/easy_1.wall"))
+    before = saved_files()
+    run.climb("j", [" 2 moves", "Not logged: can't read logbook"])
+    run.press("l", ["easy_1.wall", what_to_do])
+    expect before.has("/me/easy_1.wall") and saved_files() == before
+  })
+}
+
+test "a folder that's moved, and still reached by a link, hasn't been replaced" {
+  on_new_machine(() => {
+    first = Evening.start()
+    first.climb("f")
+    in_shell(() => {
+      io.rename(folder, aside)
+      file_details.make_symlink("old", folder)
+    })
+
+    first.climb("j", ["Attempt 1, ONSIGHT"])
+    first.quit()
+    run = Evening.start()
+    run.press("", [" 2 moves"])
+    expect run.grips() == [88, 94]
   })
 }
 
