@@ -7,11 +7,12 @@ import io
 import screen_io { ScreenIo }
 import terminal
 import extra/term_ui as ui
+import ./app { App }
 import ./keeper { Keeper }
 import ./logbook { WallId }
 import ./setter { Grade }
 import ./storage
-import ./view { App }
+import ./view
 
 // A file is only ever saved on condition that it still holds what the program expects. The other
 // calls here leave every file as it was.

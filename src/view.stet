@@ -1,16 +1,14 @@
 // The screen's layout, and what each key does.
 import extra/term_ui as ui
-import ./attempt { Attempt }
+import ./app { App }
 import ./body { Limb }
-import ./game { Game }
 import ./help
-import ./keeper { Keeper }
 import ./listing { Listing }
 import ./logbook { WallId }
-import ./motion { Motion }
+import ./motion
 import ./panel
 import ./scene
-import ./setter { Grade, Route }
+import ./setter { Grade }
 import ./storage { Trouble }
 
 // The left hand's keys are under the player's left hand, and the feet are in the row below.
@@ -21,42 +19,13 @@ table limb_key(limb: Limb) -> Char {
   :right_foot => 'n'
 }
 
-type Dialog =
-  | help(is_first_page: Bool)
-  | new_wall
-  | start_over
-  | logbook(list: Listing, asking_about: WallId?)
-  | no_logbook(Trouble)
-
 // The panel, and the whole width of a wall at its smallest, need this much room.
 const min_columns = 80
+
 const min_rows = 21
 
 // How far each press of Page Up or Page Down looks, in cm.
 const look_step = 200.0
-
-// `looking_at` is a height that the player has paged to. It and `notice` only last until the next
-// key.
-pub type App {
-  attempt: Attempt,
-  keeper: Keeper,
-  motion: Motion,
-  is_new_best: Bool = false,
-  notice: Text = "",
-  looking_at: F64? = none,
-  dialog: Dialog? = none,
-}
-
-pub fn App.new(take keeper: Keeper, route: Route) -> App {
-  attempt = keeper.attempt_on(route)
-  App { motion: Motion.leaving(attempt.game), attempt, keeper }
-}
-
-fn App.open(edit self, wall: WallId) {
-  self = App.new(@keeper, setter.set_route(wall.seed, wall.grade))
-}
-
-pub fn App.game(self) -> read Game { @attempt.game }
 
 pub fn show(edit app: App) {
   ui.with_size((columns, rows) => {
@@ -201,13 +170,13 @@ fn handle_keys(edit app: App) {
   })
 
   for limb in Limb.all {
-    if ui.is_pressed(:char(limb_key(limb))) { app.attempt.pick(limb) }
+    if ui.is_pressed(:char(limb_key(limb))) { app.pick(limb) }
   }
 
-  if ui.is_pressed(:right) or ui.is_pressed(:down) { app.attempt.cycle(1) }
-  if ui.is_pressed(:left) or ui.is_pressed(:up) { app.attempt.cycle(-1) }
-  if ui.is_pressed(:char('r')) { app.attempt.choose(:rest) }
-  if ui.is_pressed(:escape) { app.attempt.cancel() }
+  if ui.is_pressed(:right) or ui.is_pressed(:down) { app.cycle(1) }
+  if ui.is_pressed(:left) or ui.is_pressed(:up) { app.cycle(-1) }
+  if ui.is_pressed(:char('r')) { app.choose(:rest) }
+  if ui.is_pressed(:escape) { app.cancel() }
   if is_enter_pressed() or ui.is_pressed(:char(' ')) { app.commit() }
   if ui.is_pressed(:char('u')) or is_backspace_pressed() { app.rewind() }
   if ui.is_pressed(:char('h')) { app.ask_for_hint() }
@@ -230,62 +199,3 @@ fn is_enter_pressed() -> Bool {
 fn is_backspace_pressed() -> Bool {
   ui.is_pressed(:backspace) or ui.is_pressed(:char('h'), mods: :ctrl)
 }
-
-fn App.standing(self) -> panel.Standing {
-  match @keeper {
-    :logging(book, _) => {
-      unbeaten = if @is_new_best { none } else { book.best(WallId.of(@game().route)) }
-      :logged(@attempt.number, @attempt.style, unbeaten)
-    }
-    :not_logging(trouble) => :not_logged(trouble)
-  }
-}
-
-fn App.show_logbook(edit self, selected: Size = 0) {
-  @dialog = match @keeper {
-    :logging(book, _) => :logbook(Listing.new(book, selected), none)
-    :not_logging(trouble) => :no_logbook(trouble)
-  }
-}
-
-fn App.commit(edit self) {
-  if @game().preview() is none { return }
-  @motion = Motion.leaving(@game())
-  @attempt.commit()
-  @record()
-}
-
-fn App.rewind(edit self) {
-  @motion = Motion.leaving(@game())
-  has_moves = not @game().moves.is_empty()
-  @attempt.rewind()
-  if has_moves { @record() }
-}
-
-fn App.start_over(edit self) {
-  if @attempt.is_unfinished() { @keeper.drop_unfinished(WallId.of(@game().route)) }
-  @return_to_ground()
-}
-
-fn App.give_up(edit self, wall: WallId) {
-  @keeper.give_up(wall)
-  if wall == WallId.of(@game().route) { @return_to_ground() }
-}
-
-fn App.return_to_ground(edit self) {
-  @attempt.start_over()
-  @motion = Motion.leaving(@game())
-}
-
-fn App.ask_for_hint(edit self) {
-  @notice = match @attempt.take_hint() else return {
-    :make(_) => "Hint: this leads to the top."
-    :rewind(moves) => "Hint: rewind {moves.with_noun("move", "moves")}."
-  }
-
-  @record()
-}
-
-// A key's handler runs before the next frame is painted, so the screen never gets ahead of the
-// save.
-fn App.record(edit self) { @is_new_best = @keeper.record(@attempt) }

@@ -8,10 +8,11 @@ import ./ascent
 import ./climb
 import ./fixtures { short_route }
 import ./holds
+import ./keeper
 import ./keyboard { backspace, ctrl_h, down, esc, left, page_down, page_up, right, up }
 import ./pose { Pose }
 import ./screens { Picture, logbook_rows, shown_grips }
-import ./setter { Grade, set_route }
+import ./setter { Grade, Route, set_route }
 
 with Env = FakeEnv.new(), Fs, Disk, FileInfo, FileControl = FakeDisk.new()
 
@@ -341,10 +342,10 @@ fn is_just_above(upper: [Text], lower: [Text]) -> Bool {
 }
 
 // Takes the first fall that's on offer, if there is one.
-fn Attempt.try_to_fall(edit self) {
+fn App.try_to_fall(edit self) {
   for limb in Limb.all {
-    for hold in @game.route.wall.targets(@game.climber, limb) {
-      if @game.climber.after(:reach(limb, hold)) is not none { continue }
+    for hold in @game().route.wall.targets(@game().climber, limb) {
+      if @game().climber.after(:reach(limb, hold)) is not none { continue }
       @choose(:reach(limb, hold))
       return @commit()
     }
@@ -366,11 +367,11 @@ test "wherever the climber is, each page key shows more of the wall until its en
   var player = Player.on(route)
   player.session.resize((columns, rows))
   for move in route.line[..Int(moves) % (route.line.size + 1)] {
-    player.app.attempt.choose(move)
-    player.app.attempt.commit()
+    player.app.choose(move)
+    player.app.commit()
   }
 
-  if falls { player.app.attempt.try_to_fall() }
+  if falls { player.app.try_to_fall() }
   var seen = wall_rows(player.press(""), columns)
   for is_upward in [starts_upward, not starts_upward, starts_upward] {
     (key, end) = if is_upward { (page_up, "★") } else { (page_down, "▀") }
@@ -597,9 +598,13 @@ test "an empty logbook has no rows, and no key moves the climber behind it" {
   expect player.press("{down}\r hs{esc}") == before
 }
 
-// Goes to a short wall with this seed and grade, and types the keys there.
+// Goes to a short wall with this seed and grade.
+fn Player.go_to(edit self, seed: Int, grade: Grade) {
+  @app = App.new(@app.keeper, short_route(seed, grade))
+}
+
 fn Player.visit(edit self, seed: Int, grade: Grade, keys: Str) {
-  @app.attempt = @app.keeper.attempt_on(short_route(seed, grade))
+  @go_to(seed, grade)
   @press(keys)
 }
 
@@ -627,11 +632,11 @@ test "the logbook has totals, and the walls that were played most recently come 
 fn Player.with_fifty_projects() -> Player {
   var player = Player.on(short_route())
   for seed in 1..=50 {
-    var attempt = Attempt.new(short_route(seed), 1)
-    _ = attempt.take_hint()
-    _ = player.app.keeper.record(attempt)
+    player.go_to(seed, :easy)
+    player.app.ask_for_hint()
   }
 
+  player.go_to(0, :easy)
   player
 }
 
@@ -946,7 +951,7 @@ test "however the folder is replaced, any save is refused, and only a new copy l
 
   // Wall 1 has no file in either folder.
   (seed, keys) = each((0, "r\r"), (0, "h"), (0, "u"), (0, "s\r"), (0, "ld\r"), (1, "r\r"), (1, "h"))
-  first.visit(seed, :easy, "")
+  first.go_to(seed, :easy)
   first.expect_changed(keys)
   expect screens.dialog_rows(first.press("l")) == ["Not logged: logbook has changed"]
   expect second.climb("f j").contains("New best!")
