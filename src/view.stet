@@ -1,8 +1,9 @@
 // The screen's layout, and what each key does.
 import extra/term_ui as ui
 import ./app { App }
-import ./body { Limb }
+import ./controls
 import ./help
+import ./keys
 import ./listing { Listing }
 import ./logbook { WallId }
 import ./motion
@@ -10,14 +11,6 @@ import ./panel
 import ./scene
 import ./setter { Grade }
 import ./storage { Trouble }
-
-// The left hand's keys are under the player's left hand, and the feet are in the row below.
-table limb_key(limb: Limb) -> Char {
-  :left_hand  => 'f'
-  :right_hand => 'j'
-  :left_foot  => 'v'
-  :right_foot => 'n'
-}
 
 // The panel, and the whole width of a wall at its smallest, need this much room.
 const min_columns = 80
@@ -44,7 +37,7 @@ fn play(edit app: App, screen_rows: Int) {
 
   help.key_line()
 
-  handle_keys(edit app)
+  controls.handle_keys(edit app)
   match app.dialog else return {
     :help(is_first_page) => help_dialog(edit app, is_first_page, screen_rows)
     :new_wall => new_wall_dialog(edit app)
@@ -74,9 +67,11 @@ fn help_dialog(edit app: App, is_first_page: Bool, screen_rows: Int) {
 
   ui.dialog("help", title, width: :fixed(76), gap: gap, () => {
     if is_first_page { help.climbing_page() } else { help.logbook_page() }
-    if ui.is_pressed(:right) or ui.is_pressed(:down) { app.dialog = :help(false) }
-    if ui.is_pressed(:left) or ui.is_pressed(:up) { app.dialog = :help(true) }
-    if is_dismissed() or is_enter_pressed() or ui.is_pressed(:char('?')) { app.dialog = none }
+    if keys.is_next_pressed() { app.dialog = :help(false) }
+    if keys.is_previous_pressed() { app.dialog = :help(true) }
+    if keys.is_dismissed() or keys.is_enter_pressed() or ui.is_pressed(:char('?')) {
+      app.dialog = none
+    }
   })
 }
 
@@ -90,7 +85,7 @@ fn new_wall_dialog(edit app: App) {
     }
 
     ui.label("Esc  stay on this one")
-    if is_dismissed() { app.dialog = none }
+    if keys.is_dismissed() { app.dialog = none }
   })
 }
 
@@ -99,12 +94,12 @@ fn start_over_dialog(edit app: App) {
     ui.label("This drops your unfinished attempt.")
     ui.label("Enter  start over from the ground")
     ui.label("Esc    keep climbing")
-    if is_enter_pressed() {
+    if keys.is_enter_pressed() {
       app.dialog = none
       app.start_over()
     }
 
-    if is_dismissed() { app.dialog = none }
+    if keys.is_dismissed() { app.dialog = none }
   })
 }
 
@@ -120,10 +115,10 @@ fn logbook_dialog(edit app: App) {
         }
       }
 
-      if is_enter_pressed() and list.selected_entry() is some(entry) { app.open(entry.wall) }
+      if keys.is_enter_pressed() and list.selected_entry() is some(entry) { app.open(entry.wall) }
     }
 
-    if is_dismissed() { app.dialog = none }
+    if keys.is_dismissed() { app.dialog = none }
   })
 
   // The list is still drawn under the question, or it would forget how far it was scrolled.
@@ -135,12 +130,12 @@ fn give_up_dialog(edit app: App, list: Listing, wall: WallId) {
     ui.text("This takes it off the logbook, and drops any unfinished attempt there.")
     ui.label("Enter  give it up")
     ui.label("Esc    keep it")
-    if is_enter_pressed() {
+    if keys.is_enter_pressed() {
       app.give_up(wall)
       app.show_logbook(list.selected)
     }
 
-    if is_dismissed() { app.dialog = :logbook(list, none) }
+    if keys.is_dismissed() { app.dialog = :logbook(list, none) }
   })
 }
 
@@ -156,46 +151,6 @@ fn no_logbook_dialog(edit app: App, trouble: Trouble) {
       }
     }
 
-    if is_dismissed() { app.dialog = none }
+    if keys.is_dismissed() { app.dialog = none }
   })
-}
-
-fn is_dismissed() -> Bool { ui.is_pressed(:escape) or ui.is_pressed(:char('q')) }
-
-fn handle_keys(edit app: App) {
-  ui.intercept_keys(event => {
-    if event is not :key(:page_up | :page_down, _) { app.looking_at = none }
-    app.notice.clear()
-    false
-  })
-
-  for limb in Limb.all {
-    if ui.is_pressed(:char(limb_key(limb))) { app.pick(limb) }
-  }
-
-  if ui.is_pressed(:right) or ui.is_pressed(:down) { app.cycle(1) }
-  if ui.is_pressed(:left) or ui.is_pressed(:up) { app.cycle(-1) }
-  if ui.is_pressed(:char('r')) { app.choose(:rest) }
-  if ui.is_pressed(:escape) { app.cancel() }
-  if is_enter_pressed() or ui.is_pressed(:char(' ')) { app.commit() }
-  if ui.is_pressed(:char('u')) or is_backspace_pressed() { app.rewind() }
-  if ui.is_pressed(:char('h')) { app.ask_for_hint() }
-  if ui.is_pressed(:char('s')) {
-    if app.attempt.is_unfinished() { app.dialog = :start_over } else { app.start_over() }
-  }
-
-  if ui.is_pressed(:char('l')) { app.show_logbook() }
-  if ui.is_pressed(:char('?')) { app.dialog = :help(true) }
-  if ui.is_pressed(:char('w')) { app.dialog = :new_wall }
-  if ui.is_pressed(:char('q')) { ui.quit() }
-}
-
-// Under tmux the keypad's Enter arrives as a line feed, which is read as Ctrl-J.
-fn is_enter_pressed() -> Bool {
-  ui.is_pressed(:enter) or ui.is_pressed(:char('j'), mods: :ctrl)
-}
-
-// Some terminals send Backspace as byte 8, which is read as Ctrl-H.
-fn is_backspace_pressed() -> Bool {
-  ui.is_pressed(:backspace) or ui.is_pressed(:char('h'), mods: :ctrl)
 }

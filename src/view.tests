@@ -5,7 +5,9 @@ import random
 import system { FakeDisk, FakeEnv }
 import extra/tui { Frame, Run }
 import ./ascent
+import ./body { Limb }
 import ./climb
+import ./controls
 import ./fixtures { short_route }
 import ./holds
 import ./keeper
@@ -48,7 +50,7 @@ fn Player.frame(edit self) -> Frame {
 }
 
 fn Player.play(edit self, move: climb.Move) {
-  key = if move is :reach(limb, _) { limb_key(limb) } else { 'r' }
+  key = if move is :reach(limb, _) { controls.limb_key(limb) } else { 'r' }
   for _ in 0..30 {
     if @app.game().choice != :move(move) { @press("{key}") }
   }
