@@ -4,6 +4,7 @@ import ./attempt { Attempt }
 import ./body { Limb }
 import ./climb { Move }
 import ./game { Game }
+import ./help
 import ./keeper { Keeper }
 import ./listing { Listing }
 import ./logbook { WallId }
@@ -13,7 +14,7 @@ import ./setter { Route }
 import ./storage { Trouble }
 
 pub type Dialog =
-  | help(is_first_page: Bool)
+  | help(help.Page)
   | new_wall
   | start_over
   | logbook(list: Listing, asking_about: WallId?)

@@ -35,7 +35,7 @@ pub fn handle_keys(edit app: App) {
   }
 
   if ui.is_pressed(:char('l')) { app.show_logbook() }
-  if ui.is_pressed(:char('?')) { app.dialog = :help(true) }
+  if ui.is_pressed(:char('?')) { app.dialog = :help(:climbing) }
   if ui.is_pressed(:char('w')) { app.dialog = :new_wall }
   if ui.is_pressed(:char('q')) { ui.quit() }
 }

@@ -4,6 +4,7 @@ import extra/tui { Run, Style }
 import ./ascent
 import ./game { Verdict }
 import ./holds { Kind }
+import ./keys
 import ./scene
 
 const bold = Style { bold: true }
@@ -30,10 +31,6 @@ const key_rows: List<List<(Str, Str)>> = [
   [("PgUp PgDn", "look up or down the wall"), ("h w q", "hint, new wall, quit")],
 ]
 
-// The first page has 19 rows of text, and the dialog's border takes two more. On a terminal with
-// this many rows, there's also room for a gap between its four parts.
-pub const rows_with_gaps = 24
-
 pub fn key_line() {
   ui.styled_text(
     common_keys.flat_map(((key, action)) => [
@@ -44,7 +41,36 @@ pub fn key_line() {
   )
 }
 
-pub fn climbing_page() {
+pub table Page | title: Str {
+  climbing     | "How to climb (→ for styles and the logbook, Esc closes this)"
+  logbook      | "Styles and the logbook (← for how to climb, Esc closes this)"
+}
+
+const dialog_width = 76
+
+// At that width the first page has 19 rows of text, and the dialog's border takes two more. On a
+// terminal with this many rows, there's also room for a gap between its four parts.
+const rows_with_gaps = 24
+
+// Returns the page that's open after any key, or none if the key closed the help.
+pub fn show(page: Page, screen_rows: Int) -> Page? {
+  gap = if screen_rows >= rows_with_gaps { 1 } else { 0 }
+  var open: Page? = page
+  ui.dialog("help", page.title, width: :fixed(dialog_width), gap: gap, () => {
+    match page {
+      :climbing => climbing_page()
+      :logbook => logbook_page()
+    }
+
+    if keys.is_next_pressed() { open = :logbook }
+    if keys.is_previous_pressed() { open = :climbing }
+    if keys.is_dismissed() or keys.is_enter_pressed() or ui.is_pressed(:char('?')) { open = none }
+  })
+
+  open
+}
+
+fn climbing_page() {
   ui.text(
     "Get both hands to the ★. Every move costs grip, and a hand with none lets go. "
       + "Small holds, poor footing and leaning out past your feet all cost more, "
@@ -68,11 +94,11 @@ pub fn climbing_page() {
   })
 
   ui.column(() => {
-    for keys in key_rows { key_row(keys) }
+    for row in key_rows { key_row(row) }
   })
 }
 
-pub fn logbook_page() {
+fn logbook_page() {
   ui.text(
     "An attempt begins with its first move, fall or hint. It's saved as you play, and waits for "
       + "you on its wall. Previews are free, but rewinding never restores your style."
@@ -100,9 +126,9 @@ fn verdict_row(word: Str, example: Verdict, meaning: Str) {
   entry(word, Style { color: scene.verdict_color(example), bold: true }, meaning)
 }
 
-fn key_row(keys: [(Str, Str)]) {
+fn key_row(entries: [(Str, Str)]) {
   ui.row(gap: 3, () => {
-    for at, (key, action) in keys {
+    for at, (key, action) in entries {
       entry(key, bold, action, indent: if at == 0 { term_width } else { key.size + 2 })
     }
   })

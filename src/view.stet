@@ -1,6 +1,6 @@
 // The screen's layout, and what each key does.
 import extra/term_ui as ui
-import ./app { App }
+import ./app { App, Dialog }
 import ./controls
 import ./help
 import ./keys
@@ -39,7 +39,7 @@ fn play(edit app: App, screen_rows: Int) {
 
   controls.handle_keys(edit app)
   match app.dialog else return {
-    :help(is_first_page) => help_dialog(edit app, is_first_page, screen_rows)
+    :help(page) => app.dialog = help.show(page, screen_rows).map(next => Dialog.help(next))
     :new_wall => new_wall_dialog(edit app)
     :start_over => start_over_dialog(edit app)
     :logbook(_, _) => logbook_dialog(edit app)
@@ -55,24 +55,6 @@ fn show_wall(edit app: App, columns: Int, rows: Int) {
   if ui.is_pressed(:page_up) { app.looking_at = middle + look_step }
   if ui.is_pressed(:page_down) { app.looking_at = middle - look_step }
   ui.canvas((edit frame) => scene.draw(edit frame, app.game(), figure, app.looking_at))
-}
-
-fn help_dialog(edit app: App, is_first_page: Bool, screen_rows: Int) {
-  gap = if screen_rows >= help.rows_with_gaps { 1 } else { 0 }
-  title = if is_first_page {
-    "How to climb (→ for styles and the logbook, Esc closes this)"
-  } else {
-    "Styles and the logbook (← for how to climb, Esc closes this)"
-  }
-
-  ui.dialog("help", title, width: :fixed(76), gap: gap, () => {
-    if is_first_page { help.climbing_page() } else { help.logbook_page() }
-    if keys.is_next_pressed() { app.dialog = :help(false) }
-    if keys.is_previous_pressed() { app.dialog = :help(true) }
-    if keys.is_dismissed() or keys.is_enter_pressed() or ui.is_pressed(:char('?')) {
-      app.dialog = none
-    }
-  })
 }
 
 fn new_wall_dialog(edit app: App) {
