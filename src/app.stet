@@ -18,7 +18,7 @@ pub type Dialog =
   | new_wall
   | start_over
   | logbook(list: Listing, asking_about: WallId?)
-  | no_logbook(Trouble)
+  | not_logged(Trouble)
 
 // `looking_at` is a height that the player has paged to. It and `notice` only last until the next
 // key.
@@ -56,7 +56,7 @@ pub fn App.standing(self) -> panel.Standing {
 pub fn App.show_logbook(edit self, selected: Size = 0) {
   @dialog = match @keeper {
     :logging(book, _) => :logbook(Listing.new(book, selected), none)
-    :not_logging(trouble) => :no_logbook(trouble)
+    :not_logging(trouble) => :not_logged(trouble)
   }
 }
 

@@ -1,5 +1,4 @@
-// The logbook on the screen: two totals and a row for each wall, or the file that stopped it.
-import system
+// The logbook on the screen: two totals and a row for each wall.
 import extra/term_ui as ui
 import extra/tui { Style }
 import ./logbook { Entry, Logbook, WallId }
@@ -70,26 +69,4 @@ pub fn Listing.show(edit self, notice: Str) {
 
   ui.label(notice, style: Style { color: :cyan })
   ui.label(keys, style: Style { dim: true })
-}
-
-// What's inside a dialog that's 80 columns wide. The longest name, with all of its 255 bytes
-// escaped, takes 14 rows of it.
-const name_width = 76
-
-// Each row is filled, since wrapping at words would hide spaces, and could run off the screen.
-pub fn show_file_name(name: Str) {
-  var row = ""
-  for letter in name.chars {
-    shown = printable(letter)
-    if tui.display_width(row + shown) > name_width { ui.label(replace(edit row, "")) }
-    row.add(shown)
-  }
-
-  ui.label(row)
-}
-
-// A control character, or a byte that isn't UTF-8, is written as in \x0a.
-fn printable(letter: Char) -> Text {
-  if not letter.is_unsafe_to_print() { return "{letter}" }
-  system.raw_name_bytes("{letter}").map(byte => "\\x{Int(byte).hex(2)}").join("")
 }

@@ -6,13 +6,13 @@ import ./body { Limb, Stance }
 import ./climb { Fall, Hands }
 import ./game { Game, Mishap, Preview }
 import ./holds { Hold }
+import ./not_logged
 import ./scene
 import ./storage { Trouble }
 
 pub const width = 31
 const bar_cells = 20
 const cm_per_cell = 5
-
 const bold = Style { bold: true }
 const dim = Style { dim: true }
 
@@ -68,12 +68,8 @@ fn attempt_row(standing: Standing) {
   match standing {
     :logged(attempt, style, _) =>
       ui.styled_text([Run { text: "Attempt {attempt}, " }, style_run(style)])
-    :not_logged(trouble) => not_logged(trouble)
+    :not_logged(trouble) => not_logged.show_reason(trouble)
   }
-}
-
-pub fn not_logged(trouble: Trouble) {
-  ui.label("Not logged: {trouble.reason()}", style: Style { color: :yellow, bold: true })
 }
 
 fn style_run(style: ascent.Style) -> Run {

@@ -185,5 +185,5 @@ test "each reason for not logging fits on the attempt's row" (trouble: Trouble) 
     show(game, :not_logged(trouble), "")
   })
 
-  expect lines(frame, 3, 4) == ["Not logged: {trouble.reason()}"]
+  expect lines(frame, 3, 4) == ["Not logged: {not_logged.reason(trouble)}"]
 }

@@ -3,6 +3,7 @@ import extra/tui { Color, Frame, Style }
 import ./body { Limb }
 import ./panel
 import ./pose { Pose, Spot }
+import ./screen_size { min_columns, min_rows }
 import ./setter { Grade }
 
 pub data Cell { column: Int, row: Int, glyph: Char, style: Style }
@@ -156,8 +157,8 @@ pub fn logbook_rows(screen: Str) -> List<Text> {
 
 // The words in the panel of the smallest terminal, with their line breaks taken out.
 pub fn panel_words(screen: Str) -> Text {
-  rows = screen.lines().first_items(20).map(line => {
-    line.pad_end(80).char_list().last_items(panel.width).map(glyph => "{glyph}").join("")
+  rows = screen.lines().first_items(min_rows - 1).map(line => {
+    line.pad_end(min_columns).char_list().last_items(panel.width).map(glyph => "{glyph}").join("")
   })
 
   rows.join(" ").words().list().join(" ")

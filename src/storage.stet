@@ -19,18 +19,6 @@ pub type Trouble =
   | unwritable(file: Text?)
   | changed(file: Text?)
 
-// A reason has to fit on one row of the panel.
-pub fn Trouble.reason(self) -> Str {
-  match self {
-    :no_home => "HOME isn't set"
-    :in_use => "logbook is in use"
-    :damaged(_) => "logbook is damaged"
-    :unreadable(_) => "can't read logbook"
-    :unwritable(_) => "can't write logbook"
-    :changed(_) => "logbook has changed"
-  }
-}
-
 pub fn Trouble.file(self) -> Text? {
   match self {
     :no_home | :in_use => none

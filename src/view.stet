@@ -7,15 +7,11 @@ import ./keys
 import ./listing { Listing }
 import ./logbook { WallId }
 import ./motion
+import ./not_logged
 import ./panel
 import ./scene
+import ./screen_size { min_columns, min_rows }
 import ./setter { Grade }
-import ./storage { Trouble }
-
-// The panel, and the whole width of a wall at its smallest, need this much room.
-const min_columns = 80
-
-const min_rows = 21
 
 // How far each press of Page Up or Page Down looks, in cm.
 const look_step = 200.0
@@ -43,7 +39,7 @@ fn play(edit app: App, screen_rows: Int) {
     :new_wall => new_wall_dialog(edit app)
     :start_over => start_over_dialog(edit app)
     :logbook(_, _) => logbook_dialog(edit app)
-    :no_logbook(trouble) => no_logbook_dialog(edit app, trouble)
+    :not_logged(trouble) => if not_logged.show_dialog(trouble) { app.dialog = none }
   }
 }
 
@@ -118,21 +114,5 @@ fn give_up_dialog(edit app: App, list: Listing, wall: WallId) {
     }
 
     if keys.is_dismissed() { app.dialog = :logbook(list, none) }
-  })
-}
-
-fn no_logbook_dialog(edit app: App, trouble: Trouble) {
-  width = if trouble.file() is none { 40 } else { min_columns }
-  ui.dialog("no logbook", "Logbook (Esc closes this)", width: :fixed(width), () => {
-    panel.not_logged(trouble)
-    if trouble.file() is some(name) {
-      ui.label("This file is the cause:")
-      listing.show_file_name(name)
-      if trouble is :damaged(_) | :unreadable(_) {
-        ui.label("To log again, quit and move that file out of the one-hold folder.")
-      }
-    }
-
-    if keys.is_dismissed() { app.dialog = none }
   })
 }
