@@ -1,17 +1,13 @@
-// The screen's layout, and what each key does.
+// The screen's layout: the wall, the panel beside it, and any dialog over them.
 import extra/term_ui as ui
-import ./app { App, Dialog }
+import ./app { App }
 import ./controls
+import ./dialogs
 import ./help
-import ./keys
-import ./listing { Listing }
-import ./logbook { WallId }
 import ./motion
-import ./not_logged
 import ./panel
 import ./scene
 import ./screen_size { min_columns, min_rows }
-import ./setter { Grade }
 
 // How far each press of Page Up or Page Down looks, in cm.
 const look_step = 200.0
@@ -34,13 +30,7 @@ fn play(edit app: App, screen_rows: Int) {
   help.key_line()
 
   controls.handle_keys(edit app)
-  match app.dialog else return {
-    :help(page) => app.dialog = help.show(page, screen_rows).map(next => Dialog.help(next))
-    :new_wall => new_wall_dialog(edit app)
-    :start_over => start_over_dialog(edit app)
-    :logbook(_, _) => logbook_dialog(edit app)
-    :not_logged(trouble) => if not_logged.show_dialog(trouble) { app.dialog = none }
-  }
+  dialogs.show(edit app, screen_rows)
 }
 
 // The page keys go on from what's in the picture, so only the camera decides where the wall ends.
@@ -51,68 +41,4 @@ fn show_wall(edit app: App, columns: Int, rows: Int) {
   if ui.is_pressed(:page_up) { app.looking_at = middle + look_step }
   if ui.is_pressed(:page_down) { app.looking_at = middle - look_step }
   ui.canvas((edit frame) => scene.draw(edit frame, app.game(), figure, app.looking_at))
-}
-
-fn new_wall_dialog(edit app: App) {
-  ui.dialog("new wall", "New wall", width: :fixed(30), () => {
-    for index, grade in Grade.all {
-      ui.label("{index + 1}    {grade.name.pad_end(10)}{grade.top / 100} m")
-      if ui.is_pressed(:char(Char(u8('1' + index)))) {
-        app.open(WallId { grade, seed: setter.random_seed() })
-      }
-    }
-
-    ui.label("Esc  stay on this one")
-    if keys.is_dismissed() { app.dialog = none }
-  })
-}
-
-fn start_over_dialog(edit app: App) {
-  ui.dialog("start over", "Start over?", width: :fixed(40), () => {
-    ui.label("This drops your unfinished attempt.")
-    ui.label("Enter  start over from the ground")
-    ui.label("Esc    keep climbing")
-    if keys.is_enter_pressed() {
-      app.dialog = none
-      app.start_over()
-    }
-
-    if keys.is_dismissed() { app.dialog = none }
-  })
-}
-
-fn logbook_dialog(edit app: App) {
-  ui.dialog("logbook", "Logbook", width: :fill, height: :fill, () => {
-    if edit app.dialog is some(:logbook(list, asking_about)) {
-      list.show(app.notice)
-      if ui.is_pressed(:char('d')) and list.selected_entry() is some(entry) {
-        if entry.best is none {
-          asking_about = entry.wall
-        } else {
-          app.notice = "Only a project can be given up."
-        }
-      }
-
-      if keys.is_enter_pressed() and list.selected_entry() is some(entry) { app.open(entry.wall) }
-    }
-
-    if keys.is_dismissed() { app.dialog = none }
-  })
-
-  // The list is still drawn under the question, or it would forget how far it was scrolled.
-  if app.dialog is some(:logbook(list, some(wall))) { give_up_dialog(edit app, list, wall) }
-}
-
-fn give_up_dialog(edit app: App, list: Listing, wall: WallId) {
-  ui.dialog("give up", "Give up {wall.grade.name} wall {wall.seed}?", width: :fixed(52), () => {
-    ui.text("This takes it off the logbook, and drops any unfinished attempt there.")
-    ui.label("Enter  give it up")
-    ui.label("Esc    keep it")
-    if keys.is_enter_pressed() {
-      app.give_up(wall)
-      app.show_logbook(list.selected)
-    }
-
-    if keys.is_dismissed() { app.dialog = :logbook(list, none) }
-  })
 }
