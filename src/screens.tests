@@ -164,6 +164,9 @@ pub fn panel_words(screen: Str) -> Text {
   rows.join(" ").words().list().join(" ")
 }
 
+// The row with the attempt's style, which a rewind doesn't bring back.
+pub const attempt_row = 3
+
 // The grip that each bar says will be left, which is the last number on its line.
 pub fn shown_grips(screen: Str) -> List<Int> {
   [5, 7].map(row => screen.lines()[row].words().last()?.to_int() else panic("no grip in {screen}"))

@@ -4,154 +4,21 @@ import io
 import random
 import system { FakeDisk, FakeEnv }
 import extra/tui { Frame, Run }
+import ./app { App }
 import ./ascent
 import ./body { Limb }
-import ./climb
-import ./controls
 import ./fixtures { short_route }
 import ./holds
-import ./keeper
-import ./keyboard { backspace, ctrl_h, down, esc, left, page_down, page_up, right, up }
+import ./keyboard { backspace, down, esc, left, page_down, page_up, right, up }
+import ./motion
+import ./panel
 import ./pose { Pose }
-import ./screens { Picture, logbook_rows, shown_grips }
-import ./setter { Grade, Route, set_route }
+import ./screen_size { min_columns, min_rows }
+import ./screens { Picture, attempt_row, logbook_rows, shown_grips }
+import ./setter { Grade, set_route }
+import ./playing/player { Player }
 
 with Env = FakeEnv.new(), Fs, Disk, FileInfo, FileControl = FakeDisk.new()
-
-// One run of the program, on the smallest terminal.
-type Player { app: App, session: ui.Session, lock: io.Lock? }
-
-// Opens the saved logbook, as main does. Two players need a `data_home` each if both are to log.
-fn Player.on(route: Route, data_home: Str = "/data") -> Player {
-  Env.vars["XDG_DATA_HOME"] = data_home
-  (opened, lock) = keeper.open()
-  Player { app: App.new(opened, route), session: ui.Session.new((min_columns, min_rows)), lock }
-}
-
-// Lets go of the logbook, for a later run to open.
-fn Player.leave(edit self) { @lock = none }
-
-// Returns the text on the screen after these keys, once the figure has stopped moving.
-fn Player.press(edit self, keys: Str) -> ignorable Text {
-  @session.send_keys(keys, uses_alt: false)
-  var screen = @look()
-  while @session.next_timeout() is some(wait) {
-    @session.advance(wait)
-    screen = @look()
-  }
-
-  screen
-}
-
-fn Player.look(edit self) -> Text { @frame().text() }
-
-fn Player.frame(edit self) -> Frame {
-  @session.render((edit provider) => with ui.View = edit provider { show(edit @app) })
-}
-
-fn Player.play(edit self, move: climb.Move) {
-  key = if move is :reach(limb, _) { controls.limb_key(limb) } else { 'r' }
-  for _ in 0..30 {
-    if @app.game().choice != :move(move) { @press("{key}") }
-  }
-
-  expect @app.game().choice == :move(move)
-  @press("\r")
-}
-
-test "the keys pick a limb, aim it both ways, and cancel" {
-  var player = Player.on(set_route(1, :easy))
-  expect player.press("j").contains("Right hand to") and player.press("").contains(" 1/")
-  expect player.press(right).contains(" 2/")
-  expect player.press(left).contains(" 1/")
-  expect player.press(down).contains(" 2/")
-  expect player.press(up).contains(" 1/")
-  expect player.press("f").contains("Left hand to")
-  expect player.press("v").contains("Left foot to")
-  expect player.press("n").contains("Right foot to")
-  expect player.press(esc).contains("Pick a hand")
-  expect player.press("\r").contains("0 moves")
-}
-
-test "a limb that can't reach another hold says so, and there's nothing to cycle or commit" {
-  var player = Player.on(set_route(1, :easy))
-  moved = player.climb("vvv")
-  expect moved.contains(" 1 move,") and shown_grips(moved) == [97, 97]
-  stuck = player.press("n")
-  expect screens.panel_words(stuck)
-    .ends_with("Your right foot can't reach another hold. Move a different limb first.")
-  for key in ["n", right, "\r", " "] { expect player.press(key) == stuck }
-  expect player.press(esc).contains("Pick a hand")
-}
-
-test "a line feed commits the move, once" {
-  var player = Player.on(set_route(1, :easy))
-  screen = player.press("f\n")
-  expect screen.contains("2.1 of 5.0 m, 1 move, par 22") and shown_grips(screen) == [96, 97]
-}
-
-test "after any two keys, a line feed does just what Enter does" {
-  keys = ["f", "n", "r", "h", "u", "?", "w", "\r", esc, page_up]
-  var main_key = Player.on(short_route()), keypad = Player.on(short_route(), "/other")
-  for key in [keys[each(0..keys.size)], keys[each(0..keys.size)]] {
-    main_key.press(key)
-    keypad.press(key)
-  }
-
-  expect keypad.press("\n") == main_key.press("\r")
-}
-
-// Keys that terminals send in more than one way, each with its usual bytes first.
-const spellings: List<List<Str>> = [
-  ["\r", "\n", "\x1bOM"],
-  [backspace, ctrl_h],
-  [up, "\x1bOA"],
-  [down, "\x1bOB"],
-  [right, "\x1bOC"],
-  [left, "\x1bOD"],
-]
-
-test "wherever I am, a key does the same however the terminal sends it" (seed: Int) {
-  set_time_limit(120s)
-  ways_around = ["f", "n", "r\r", "n\r", "h", "?", "w", "s", "l", "ld", esc, esc, page_up]
-  var rng = random.new(seed)
-  var usual = Player.on(short_route()), other = Player.on(short_route(), "/other")
-  for _ in 0..15 {
-    keys = ways_around[rng.below(ways_around.size)]
-    expect other.press(keys) == usual.press(keys)
-    ways = spellings[rng.below(spellings.size)]
-    expect other.press(ways[1 + rng.below(ways.size - 1)]) == usual.press(ways[0])
-  }
-}
-
-test "a Backspace that's sent as byte 8 rewinds a fall and a move, and is no hint" {
-  var player = Player.on(set_route(1, :easy))
-  expect player.climb("f vvv").contains("YOU FELL")
-  one_move = player.press(ctrl_h)
-  expect one_move.contains(" 1 move,") and shown_grips(one_move) == [96, 97]
-  expect one_move.contains("Attempt 1, DOGGED") and not one_move.contains("YOU FELL")
-  for key in ["?", "l"] {
-    dialog = player.press(key)
-    expect player.press(ctrl_h) == dialog and player.press(esc) == one_move
-  }
-
-  ground = player.press(ctrl_h)
-  expect ground.contains(" 0 moves") and shown_grips(ground) == [100, 100]
-  expect ground.contains("Attempt 1, DOGGED")
-}
-
-test "a route can be climbed with the keys" {
-  var player = Player.on(set_route(4, :moderate))
-  for move in copy player.app.game().route.line {
-    expect not player.press("").contains("TOPPED OUT")
-    player.play(move)
-  }
-
-  expect player.press("").contains("TOPPED OUT")
-}
-
-// The row with the attempt's style, which a rewind doesn't bring back.
-const attempt_row = 3
 
 fn without_style(screen: Str) -> Text {
   var rest = copy screen
@@ -355,6 +222,7 @@ fn App.try_to_fall(edit self) {
 }
 
 type Columns = Int where 80 <= it <= 160
+
 type Rows = Int where 21 <= it <= 50
 
 test "wherever the climber is, each page key shows more of the wall until its end is in sight" (
@@ -466,8 +334,6 @@ test "after a fall, the hint's count of rewinds leads back to a way up" {
   expect player.press("uuuh").contains("Hint: rewind 1 move.")
   expect player.press("uh\rh\r").contains("TOPPED OUT")
 }
-
-fn Player.climb(edit self, groups: Str) -> ignorable Text { @press(keyboard.moves(groups)) }
 
 fn Player.follow_hints_to_the_top(edit self) {
   for _ in 0..100 {
@@ -600,16 +466,6 @@ test "an empty logbook has no rows, and no key moves the climber behind it" {
   expect player.press("{down}\r hs{esc}") == before
 }
 
-// Goes to a short wall with this seed and grade.
-fn Player.go_to(edit self, seed: Int, grade: Grade) {
-  @app = App.new(@app.keeper, short_route(seed, grade))
-}
-
-fn Player.visit(edit self, seed: Int, grade: Grade, keys: Str) {
-  @go_to(seed, grade)
-  @press(keys)
-}
-
 test "the logbook has totals, and the walls that were played most recently come first" {
   var player = Player.on(short_route())
   player.visit(1, :hard, "f\rj\r")
@@ -628,18 +484,6 @@ test "the logbook has totals, and the walls that were played most recently come 
     "severe 3 1 2 DOGGED in 2",
     "extreme 2 1 2 AIDED in 2",
   ]
-}
-
-// The rows are easy walls, from seed 50 down to seed 1.
-fn Player.with_fifty_projects() -> Player {
-  var player = Player.on(short_route())
-  for seed in 1..=50 {
-    player.go_to(seed, :easy)
-    player.app.ask_for_hint()
-  }
-
-  player.go_to(0, :easy)
-  player
 }
 
 test "arrows and page keys go through the logbook, and Enter opens that wall" {
