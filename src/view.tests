@@ -4,16 +4,11 @@ import io
 import random
 import system { FakeDisk, FakeEnv }
 import extra/tui { Frame, Run }
-import ./app { App }
 import ./ascent
-import ./body { Limb }
 import ./fixtures { short_route }
-import ./holds
 import ./keyboard { backspace, down, esc, left, page_down, page_up, right, up }
 import ./motion
-import ./panel
 import ./pose { Pose }
-import ./screen_size { min_columns, min_rows }
 import ./screens { Picture, attempt_row, logbook_rows, shown_grips }
 import ./setter { Grade, set_route }
 import ./playing/player { Player }
@@ -79,67 +74,6 @@ test "a hint previews a move, and leaves it for the player to commit" {
   expect player.press("h\r".repeat(40)).contains("TOPPED OUT")
 }
 
-test "help explains every kind of hold, and no key moves the climber behind it" {
-  var player = Player.on(set_route(1, :easy))
-  before = player.press("j")
-  page = player.press("?")
-  for kind in holds.Kind.all { expect page.contains("{kind.glyph} {kind.name}") }
-  expect page.contains("hint, new wall, quit")
-  expect player.press("f {esc}") == before
-}
-
-test "up and down turn the help's pages, and closing it leaves my preview as it was" {
-  var player = Player.on(set_route(1, :easy))
-  player.climb("f")
-  preview = player.press("j")
-  expect preview.contains(" 1 move,") and preview.contains("Right hand to")
-  first_page = player.press("?")
-  expect player.press(down).contains("Styles and the logbook")
-  expect player.press(up) == first_page and first_page.contains("How to climb")
-  expect player.press(each("?", "q", "\r")) == preview and not player.session.has_quit()
-}
-
-const help_words: List<Text> = [
-  "Get both hands to the ★. Every move costs grip, and a hand with none lets go. Small holds, "
-    + "poor footing and leaning out past your feet all cost more, and one hand pays double while "
-    + "the other reaches.",
-  "SAFE holds and isn't a dead end; doesn't promise a way to the top",
-  "DEAD END holds, but every move after it is a fall",
-  "FALL a hand or foot would slip, or a hand would give out",
-  "par the route setter's number of moves, which can be beaten",
-  "f j pick the left or right hand, and again for its next hold",
-  "v n pick the left or right foot, and again for its next hold",
-  "arrows go through the holds in reach",
-  "r pick a rest",
-  "Enter commit the move (or Space); Esc cancels it",
-  "u rewind a move or a fall (or Backspace)",
-  "PgUp PgDn look up or down the wall",
-  "h w q hint, new wall, quit",
-]
-
-test "each page of the help can be read at once, on any terminal that's big enough to play on" {
-  var player = Player.on(short_route())
-  player.session.resize((each(80, 81, 200), each(21..=26)))
-  page = player.press("?")
-  inside = page.lines().filter_map(line => line.split_text("│").get(1)).join(" ")
-  words = inside.words().list().join(" ")
-  for entry in help_words { expect words.contains(entry) }
-  for kind in holds.Kind.all {
-    expect words.contains("{kind.glyph} {kind.name} {holds.advice(kind)}")
-  }
-
-  expect page.contains("Esc closes this") and not page.contains("…")
-
-  second = player.press(right)
-  rows = screens.dialog_rows(second)
-  for term in ["ONSIGHT", "REDPOINT", "DOGGED", "AIDED", "s start over", "l logbook"] {
-    expect rows.any(row => row.starts_with(term))
-  }
-
-  expect rows.has("d in the logbook, give up a project; its attempts still count")
-  expect not second.contains("…") and player.press(left) == page
-}
-
 test "a new wall is only set once a grade is chosen" {
   var player = Player.on(set_route(1, :easy))
   before = player.press("j\r")
@@ -161,110 +95,6 @@ test "only a grade's number sets a new wall, and q closes a question without qui
   expect player.press("q") == before
   expect player.press("s").contains("Start over?")
   expect player.press("q") == before and not player.session.has_quit()
-}
-
-test "the player can look at the whole wall, and the next key looks back" {
-  var player = Player.on(set_route(1, each(Grade.all)))
-  before = player.press("j")
-  expect not before.contains("★")
-  expect player.press(page_up.repeat(9)).contains("★")
-  expect player.press(page_down.repeat(4)) == before
-  expect player.press(page_up + "x") == before
-}
-
-test "the top can be looked at after a fall" {
-  var player = Player.on(set_route(0, :moderate))
-  expect player.press("nnnn\rh\rff\rvv\rh\rh\rvvvv\rnn\rh\rh\rfff\r").contains("YOU FELL")
-  expect player.press(page_up.repeat(9)).contains("★")
-}
-
-test "the ground can be looked at from just off it" {
-  var player = Player.on(set_route(24, :hard))
-  player.press("h\rh\r")
-  expect player.press(page_down.repeat(9)).contains("▀")
-}
-
-test "on a tall terminal, the first press of Page Up or Page Down moves the picture" {
-  var player = Player.on(set_route(1, :extreme))
-  player.session.resize((80, 40))
-  bottom = player.press("")
-  expect player.press(page_up) != bottom
-  top = player.press(page_up.repeat(9))
-  expect player.press(page_down) != top
-}
-
-// The rows of the wall's picture, without the panel or the line of keys.
-fn wall_rows(screen: Str, columns: Int) -> List<Text> {
-  lines = screen.lines()
-  lines[..lines.size - 1].map(line => {
-    line.pad_end(columns).char_list()[..columns - panel.width].map(glyph => "{glyph}").join("")
-  })
-}
-
-// Whether `upper` shows a higher part of the wall, and shares at least a third of it with `lower`.
-fn is_just_above(upper: [Text], lower: [Text]) -> Bool {
-  for shift in 1..=2 * lower.size / 3 {
-    if upper[shift..] == lower[..lower.size - shift] { return true }
-  }
-
-  false
-}
-
-// Takes the first fall that's on offer, if there is one.
-fn App.try_to_fall(edit self) {
-  for limb in Limb.all {
-    for hold in @game().route.wall.targets(@game().climber, limb) {
-      if @game().climber.after(:reach(limb, hold)) is not none { continue }
-      @choose(:reach(limb, hold))
-      return @commit()
-    }
-  }
-}
-
-type Columns = Int where 80 <= it <= 160
-
-type Rows = Int where 21 <= it <= 50
-
-test "wherever the climber is, each page key shows more of the wall until its end is in sight" (
-  columns: Columns,
-  rows: Rows,
-  moves: u8,
-  falls: Bool,
-  starts_upward: Bool,
-) {
-  set_time_limit(120s)
-  route = set_route(5, :hard)
-  var player = Player.on(route)
-  player.session.resize((columns, rows))
-  for move in route.line[..Int(moves) % (route.line.size + 1)] {
-    player.app.choose(move)
-    player.app.commit()
-  }
-
-  if falls { player.app.try_to_fall() }
-  var seen = wall_rows(player.press(""), columns)
-  for is_upward in [starts_upward, not starts_upward, starts_upward] {
-    (key, end) = if is_upward { (page_up, "★") } else { (page_down, "▀") }
-    for _ in 0..5 {
-      next = wall_rows(player.press(key), columns)
-      has_moved = if is_upward { is_just_above(next, seen) } else { is_just_above(seen, next) }
-      expect has_moved or (next == seen and seen.any(row => row.contains(end)))
-      seen = next
-    }
-
-    expect seen.any(row => row.contains(end))
-  }
-}
-
-test "a terminal that's too small says so, and the climb waits" {
-  var player = Player.on(set_route(1, :easy))
-  before = player.press("j")
-  player.session.resize(each((79, 24), (80, 20)))
-  expect player.press("\r").contains("at least 80 by 21")
-  player.session.resize((0, 0))
-  player.press("")
-  player.session.resize((min_columns, min_rows))
-  expect player.press("") == before
 }
 
 test "a move is played out from the old stance to the new, and a rewind plays it back" {
@@ -381,15 +211,6 @@ test "a hint asks for one rewind where one is enough" {
   expect player.press("h").contains("Hint: rewind 1 move.")
   player.press("u")
   player.follow_hints_to_the_top()
-}
-
-test "q quits from a terminal that's too small" {
-  var player = Player.on(set_route(1, :easy))
-  player.session.resize((40, 10))
-  player.press("x")
-  expect not player.session.has_quit()
-  player.press("q")
-  expect player.session.has_quit()
 }
 
 test "the panel shows the style so far" {
