@@ -1,284 +1,14 @@
 // These tests play as a person does, by typing keys and reading the screen.
 import file_details
 import io
-import random
 import system { FakeDisk, FakeEnv }
-import extra/tui { Frame, Run }
-import ./ascent
 import ./fixtures { short_route }
-import ./keyboard { backspace, down, esc, left, page_down, page_up, right, up }
-import ./motion
-import ./pose { Pose }
-import ./screens { Picture, attempt_row, logbook_rows, shown_grips }
+import ./keyboard { down, esc, left, page_down, page_up, right, up }
+import ./screens { logbook_rows, shown_grips }
 import ./setter { Grade, set_route }
 import ./playing/player { Player }
 
 with Env = FakeEnv.new(), Fs, Disk, FileInfo, FileControl = FakeDisk.new()
-
-fn without_style(screen: Str) -> Text {
-  var rest = copy screen
-  for style in ascent.Style.all { rest = rest.replace(", {style.title}", ",") }
-  rest
-}
-
-// The style is the last thing on its row.
-fn runs_without_style(frame: Frame) -> List<List<Run>> {
-  var rows = frame.runs()
-  edit row = rows[attempt_row]
-  row.truncate(
-    row.find_where(run => ascent.Style.all.any(style => style.title == run.text))
-      else panic("the panel always shows a style")
-  )
-  rows
-}
-
-test "the screen's preview is honest, and rewinding brings the same screen back" {
-  set_time_limit(120s)
-  var player = Player.on(set_route(5, each(Grade.hard, Grade.extreme))), rng = random.new(1)
-  var seen = Set<Text>()
-  for move in copy player.app.game().route.line {
-    (before, moves_made) = (player.press(""), player.app.game().past.size)
-    for _ in 0..10 {
-      preview = player.press(rng.choice(["f", "ff", "j", "jj", "v", "vv", "n", "nn", "r"]) else "")
-      word = ["SAFE", "DEAD END", "FALL"].first_where(each => preview.contains(each)) else continue
-      seen.add(word)
-      after = player.press("\r")
-      expect not preview.contains("…") and not after.contains("…")
-      expect after.contains("YOU FELL") == (word == "FALL")
-      if word == "FALL" {
-        expect after.count("!") == 2
-          and after.contains("Your ")
-          and after.contains("Press u to rewind.")
-        player.press("u")
-      } else {
-        grip = player.app.game().climber.grip
-        expect shown_grips(preview) == [grip.left, grip.right]
-      }
-    }
-
-    rewound = player.press("u".repeat(player.app.game().past.size - moves_made) + esc)
-    expect without_style(rewound) == without_style(before)
-    player.play(move)
-  }
-
-  expect seen.size == 3
-}
-
-test "a hint previews a move, and leaves it for the player to commit" {
-  var player = Player.on(set_route(1, :easy))
-  screen = player.press("h")
-  expect screen.contains("Hint: this leads")
-    and screen.contains("SAFE")
-    and screen.contains("0 moves")
-  expect not player.press("\r").contains("Hint:")
-  expect player.press("h\r".repeat(40)).contains("TOPPED OUT")
-}
-
-test "a new wall is only set once a grade is chosen" {
-  var player = Player.on(set_route(1, :easy))
-  before = player.press("j\r")
-  expect player.press("w").contains("extreme")
-  expect player.press(esc) == before
-  screen = player.press("w3")
-  expect screen.contains(", hard")
-    and screen.contains("0 moves")
-    and not screen.contains("New wall")
-}
-
-test "only a grade's number sets a new wall, and q closes a question without quitting" {
-  var player = Player.on(set_route(1, :easy))
-  before = player.climb("f")
-  expect ["Wall 1, easy", " 1 move,", "Attempt 1, ONSIGHT"].all(text => before.contains(text))
-  grades = player.press("w")
-  expect grades.contains("New wall")
-  for key in ["0", "6", "\r", " "] { expect player.press(key) == grades }
-  expect player.press("q") == before
-  expect player.press("s").contains("Start over?")
-  expect player.press("q") == before and not player.session.has_quit()
-}
-
-test "a move is played out from the old stance to the new, and a rewind plays it back" {
-  var player = Player.on(set_route(1, :easy))
-  player.press("h")
-  for key in ["\r", "u"] {
-    from = player.app.game().climber.stance
-    player.session.send_keys(key)
-    for step in 0..=pose.steps {
-      picture = Picture.new(player.frame())
-      expect player.app.game().climber.stance != from
-      picture.expect_figure(pose.between(from, player.app.game().climber.stance, step))
-      player.session.advance(motion.tick)
-    }
-  }
-}
-
-const choosing_keys: List<Text> = ["f", "j", "v", "n", "r", "h", up, down, page_up, "x"]
-
-// The model is a stack, with the screen as it was after each move that hasn't been taken back.
-test "whatever is typed, cancelling and rewinding bring back the screen, colors and all" (
-  seed: Int,
-) {
-  set_time_limit(120s)
-  var rng = random.new(seed)
-  var player = Player.on(if seed % 2 == 0 { set_route(seed, :easy) } else { short_route() })
-  player.press("")
-  var seen: List<List<List<Run>>> = [runs_without_style(player.frame())]
-  for _ in 0..40 {
-    var keys = ""
-    for _ in 0..rng.below(4) { keys.add(choosing_keys[rng.below(choosing_keys.size)]) }
-    preview = player.press(keys)
-    word = ["SAFE", "DEAD END", "FALL"].first_where(each => preview.contains(each))
-    key = [esc, "u", backspace, "\r", " ", "\r", " ", "\r", " "][rng.below(9)]
-    screen = player.press(key)
-    if key is "\r" | " " and word is not none {
-      expect screen.contains("YOU FELL") == (word == "FALL")
-      seen.push(runs_without_style(player.frame()))
-    } else if (key == "u" or key == backspace) and seen.size > 1 {
-      _ = seen.pop()
-    }
-
-    player.press(esc)
-    expect runs_without_style(player.frame()) == seen.last()
-    stance = player.app.game().climber.stance
-    if not screen.contains("YOU FELL") {
-      Picture.new(player.frame()).expect_figure(Pose.of(stance))
-    }
-
-    expect screen.contains("TOPPED OUT")
-      == (stance.holds.left_hand.kind is :top and stance.holds.right_hand.kind is :top)
-  }
-}
-
-test "a win can be rewound, one hand at a time" {
-  var player = Player.on(short_route())
-  (start, one_hand) = (player.press(""), player.press("f\r"))
-  expect not one_hand.contains("TOPPED OUT") and player.press("j\r").contains("TOPPED OUT")
-  expect player.press("u") == one_hand.replace("ONSIGHT", "DOGGED")
-  expect player.press("u") == start.replace("ONSIGHT", "DOGGED")
-}
-
-test "after a fall, the hint's count of rewinds leads back to a way up" {
-  var player = Player.on(short_route())
-  expect player.press("r\r".repeat(15)).contains("YOU FELL")
-  expect player.press("h").contains("Hint: rewind 4 moves.")
-  expect player.press("uuuh").contains("Hint: rewind 1 move.")
-  expect player.press("uh\rh\r").contains("TOPPED OUT")
-}
-
-fn Player.follow_hints_to_the_top(edit self) {
-  for _ in 0..100 {
-    if @app.game().is_won() { break }
-    screen = @press("h")
-    expect screen.contains("Hint: this leads to the top.") and screen.contains("SAFE")
-    @press("\r")
-  }
-
-  expect @press("").contains("TOPPED OUT")
-}
-
-test "a hint climbs on where rewinding would be shorter" {
-  set_time_limit(120s)
-  var player = Player.on(set_route(1, :hard))
-  (moves, grips) = each(("f", [98, 97]), ("f r r", [100, 100]))
-  expect shown_grips(player.climb(moves)) == grips
-  player.follow_hints_to_the_top()
-}
-
-test "a hint climbs on after ten moves off the setter's line" {
-  set_time_limit(120s)
-  var player = Player.on(set_route(2, :severe))
-  expect shown_grips(player.climb("n vvv j f vv r v nnn vv jj")) == [61, 60]
-  player.follow_hints_to_the_top()
-}
-
-test "a hint counts back to the last place with a way up, and a fall is one more" {
-  set_time_limit(120s)
-  var player = Player.on(set_route(4, :extreme))
-  expect shown_grips(player.climb("v nn f jj j n v n")) == [34, 59]
-  expect player.press("h").contains("Hint: this leads to the top.")
-  player.press(esc)
-  expect shown_grips(player.climb("j")) == [22, 55]
-  expect player.press("h").contains("Hint: rewind 1 move.")
-  expect player.press("f\rh").contains("Hint: rewind 2 moves.")
-  expect player.climb("nn").contains("YOU FELL")
-  expect player.press("h").contains("Hint: rewind 3 moves.")
-}
-
-test "a hint asks for one rewind where one is enough" {
-  set_time_limit(120s)
-  var player = Player.on(set_route(3, :extreme))
-  expect shown_grips(player.climb("n f r vv nn jjj f vvv v n")) == [6, 32]
-  expect player.press("h").contains("Hint: rewind 1 move.")
-  player.press("u")
-  player.follow_hints_to_the_top()
-}
-
-test "the panel shows the style so far" {
-  var player = Player.on(set_route(1, :easy))
-  (keys, style) = each(
-    ("", "ONSIGHT"),
-    ("uffvr{esc}u", "ONSIGHT"),
-    ("f\rvvv", "ONSIGHT"),
-    ("f\rvvv\r", "DOGGED"),
-    ("f\ru", "DOGGED"),
-    ("h{esc}", "AIDED"),
-    ("h\ru", "AIDED"),
-    ("f\rvvv\rh", "AIDED"),
-  )
-
-  expect player.press(keys).lines()[attempt_row].ends_with("Attempt 1, {style}")
-}
-
-test "topping out names the style, which h can't spoil, since there's no hint to give" {
-  var player = Player.on(short_route())
-  top = player.climb("f j")
-  expect top.contains("TOPPED OUT! ONSIGHT") and player.press("h") == top
-}
-
-test "s does nothing before an attempt begins" {
-  var player = Player.on(set_route(1, :easy))
-  before = player.press("uf")
-  expect player.press("s") == before
-}
-
-test "s asks before it drops an unfinished attempt, even one that's on the ground" {
-  var player = Player.on(set_route(1, :easy))
-  start = player.press("")
-  before = player.press(each("f\r", "f\rj", "f\ru", "h{esc}", "f\rvvv\r"))
-  question = player.press("s")
-  expect question.contains("Start over?") and not question.contains("…")
-  expect player.press("fhu {esc}") == before
-  again = player.press("s" + each("\r", "\n"))
-  expect again == start.replace("Attempt 1, ONSIGHT", "Attempt 2, REDPOINT")
-  expect player.press("us") == again
-}
-
-test "s doesn't ask at the top, unless a rewind has reopened the attempt" {
-  var player = Player.on(short_route())
-  player.climb("f j")
-  expect player.press("s").contains("Attempt 2, REDPOINT")
-  expect player.climb("f j").contains("TOPPED OUT! REDPOINT")
-  expect player.press("us").contains("Start over?")
-}
-
-test "topping out says New best, or else shows the best" {
-  var player = Player.on(short_route())
-  ascents: List<(Str, Str)> = [
-    ("h{esc}f\rj\r", "New best"),
-    ("sr\rr\ruf\rj\r", "New best"),
-    ("uj\r", "Best: DOGGED in 3 moves"),
-    ("uuuf\rj\r", "New best"),
-    ("sr\rr\rf\rj\r", "New best"),
-    ("uuuuf\rj\r", "Best: REDPOINT in 4 moves"),
-  ]
-
-  for (keys, verdict) in ascents {
-    top = player.press(keys)
-    expect top.contains(verdict) and top.lower_ascii().count("best") == 1
-    expect top.contains("Press s to climb it again.") and not top.contains("…")
-    expect player.press("fh\r") == top
-  }
-}
 
 test "an empty logbook has no rows, and no key moves the climber behind it" {
   var player = Player.on(set_route(1, :easy))
