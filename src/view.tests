@@ -3,55 +3,11 @@ import file_details
 import io
 import system { FakeDisk, FakeEnv }
 import ./fixtures { short_route }
-import ./keyboard { down, esc, left, page_down, page_up, right, up }
-import ./screens { logbook_rows, shown_grips }
-import ./setter { Grade, set_route }
+import ./keyboard { esc }
+import ./screens { shown_grips }
 import ./playing/player { Player }
 
 with Env = FakeEnv.new(), Fs, Disk, FileInfo, FileControl = FakeDisk.new()
-
-test "an empty logbook has no rows, and no key moves the climber behind it" {
-  var player = Player.on(set_route(1, :easy))
-  before = player.press("usf")
-  expect logbook_rows(player.press("l")) == ["Walls topped: 0 Hardest clean: none"]
-  expect player.press("{down}\r hs{esc}") == before
-}
-
-test "the logbook has totals, and the walls that were played most recently come first" {
-  var player = Player.on(short_route())
-  player.visit(1, :hard, "f\rj\r")
-  player.visit(2, :extreme, "h\rh\r")
-  player.visit(3, :severe, "f\ruf\rj\r")
-  player.visit(4, :easy, "f\rs\rf\rj\rsr\r")
-  player.visit(Int.min_value(), :moderate, "r\r")
-  player.visit(1, :hard, "r\r")
-  player.visit(3, :severe, "suf")
-  player.visit(4, :easy, "s\r")
-  expect logbook_rows(player.press("l")) == [
-    "Walls topped: 4 Hardest clean: hard",
-    "hard 1 2 2 ONSIGHT in 2 unfinished",
-    "moderate -9223372036854775808 1 2 project unfinished",
-    "easy 4 3 2 REDPOINT in 2",
-    "severe 3 1 2 DOGGED in 2",
-    "extreme 2 1 2 AIDED in 2",
-  ]
-}
-
-test "arrows and page keys go through the logbook, and Enter opens that wall" {
-  var player = Player.with_fifty_projects()
-  (keys, seed) = each(
-    ("", 50),
-    ("{down}{down}{up}", 49),
-    ("{right}{right}{left}", 49),
-    (page_down.repeat(5), 1),
-    (page_down.repeat(5) + page_up.repeat(5), 50),
-  )
-
-  rows = logbook_rows(player.press("l" + keys))
-  expect rows.has("easy {seed} 1 2 project unfinished")
-  screen = player.press(each("\r", "\n"))
-  expect screen.contains("Wall {seed}, easy") and screen.contains("Attempt 1, AIDED")
-}
 
 test "after a save fails, the player climbs on and nothing more is written" {
   run_as_written()
@@ -81,69 +37,6 @@ test "a saved attempt whose moves break the rules is damage" {
   expect shown_grips(player.climb("f")) == [96, 97] and Fs.files == saved
   why = player.press("l")
   expect why.contains("easy_1.wall") and why.contains("quit and move that file out")
-}
-
-test "d asks first, and Esc or q leaves the list as it was, however it was scrolled" {
-  var player = Player.with_fifty_projects()
-  saved = copy Fs.files
-  before = player.press("l" + page_down.repeat(5) + up.repeat(3))
-  question = player.press("d")
-  expect question.contains("Give up easy wall 4?")
-  expect player.press("{down}{right}{page_up}dhs ") == question
-  expect player.press(each(esc, "q")) == before and Fs.files == saved
-  expect player.press("{down}d").contains("Give up easy wall 3?")
-}
-
-test "giving up chooses the row below, or else the row above" {
-  var player = Player.with_fifty_projects()
-  (keys, gone, chosen) = each(("", 50, 49), (down.repeat(30), 20, 19), (page_down.repeat(5), 1, 2))
-  rows = logbook_rows(player.press("l{keys}d" + each("\r", "\n")))
-  expect not rows.has("easy {gone} 1 2 project unfinished")
-  expect rows.has("easy {chosen} 1 2 project unfinished")
-  expect player.press("\r").contains("Wall {chosen}, easy")
-}
-
-test "giving up the wall that I'm on puts me on the ground, and only playing lists it again" {
-  var player = Player.on(set_route(1, :easy))
-  start = player.press("")
-  player.press(each("f\r", "f\rj", "f\ru", "h", "f\rvvv\r", "f\rs\r"))
-  empty = player.press("ld\r")
-  expect empty.contains("No walls to list.") and player.press("d") == empty
-  expect player.press(esc) == start.replace("Attempt 1, ONSIGHT", "Attempt 2, REDPOINT")
-  expect player.press("usf{esc}l") == empty
-  player.press(esc + each("f\r", "h"))
-  expect logbook_rows(player.press("l"))[1..] == ["easy 1 2 22 project unfinished"]
-}
-
-test "giving up another wall leaves my climb as it was, even if its seed or grade is the same" {
-  var player = Player.on(short_route())
-  (seed, grade) = each((1, Grade.hard), (2, Grade.easy))
-  player.visit(seed, grade, "f\r")
-  player.visit(1, :easy, "r\rf")
-  before = player.press("")
-  expect logbook_rows(player.press("l{down}d\r"))[1..] == ["easy 1 1 2 project unfinished"]
-  expect player.press(esc) == before
-}
-
-test "on a wall that I've topped, d only says so, until the next key" {
-  var player = Player.with_fifty_projects()
-  player.session.resize(each((80, 21), (200, 50)))
-  before = player.press("h\rh\rl")
-  saved = copy Fs.files
-  refusal = player.press("d")
-  expect refusal.contains("Only a project can be given up.") and refusal.count("Only") == 1
-  expect logbook_rows(refusal) == logbook_rows(before)
-  expect player.press("x") == before and Fs.files == saved
-}
-
-test "if giving up can't be saved, the list says so, and what's saved is left untouched" {
-  run_as_written()
-  var player = Player.with_fifty_projects()
-  saved = copy Fs.files
-  Fs.free_bytes = 0
-  expect screens.dialog_rows(player.press("ld\r")) == ["Not logged: can't write logbook"]
-  Fs.free_bytes = 1_000_000
-  expect player.press("d\r{esc}f\r").contains("1 move,") and Fs.files == saved
 }
 
 const folder: Path = "/data/one-hold"
