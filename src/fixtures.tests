@@ -1,7 +1,10 @@
-// Holds, walls and routes that several modules' tests use.
+// Holds, walls, routes and games that several modules' tests use.
+import ./ascent { Ascent }
+import ./attempt { Progress }
 import ./body { Limb, Limbs }
 import ./game { Game }
 import ./holds { Hold, Kind, Point }
+import ./logbook { Entry, WallId }
 import ./setter { Grade, Route }
 import ./wall { Wall }
 
@@ -34,6 +37,18 @@ pub fn short_route(seed: Int = 0, grade: Grade = :easy) -> Route {
   top = hold(100, 210, :top)
   Route.checked(seed, grade, ladder(5, :crimp), [:reach(:left_hand, top), :reach(:right_hand, top)])
     else panic("that line climbs it")
+}
+
+// A wall that has both a best ascent and an unfinished attempt.
+pub fn sample_entry() -> Entry {
+  Entry {
+    wall: WallId { grade: :hard, seed: -5 },
+    par: 30,
+    attempts: 2,
+    best: Ascent { style: :dogged, moves: 28 },
+    unfinished: Progress { style: :redpoint, moves: [:rest, :reach(:left_hand, hold(1, 2))] },
+    last_played: 7,
+  }
 }
 
 // The game with each move that it offers chosen in turn.

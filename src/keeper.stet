@@ -5,6 +5,7 @@ import ./attempt { Attempt }
 import ./logbook { Logbook, WallId }
 import ./setter { Route }
 import ./storage { Trouble }
+import ./wall_file
 
 pub type Keeper = logging(book: Logbook, folder: storage.Folder) | not_logging(Trouble)
 
@@ -50,7 +51,7 @@ fn Keeper.save(edit self, wall: WallId) {
 pub fn Keeper.attempt_on(edit self, route: Route) -> Attempt {
   if self is :logging(book, _) {
     if book.attempt_on(route) is some(attempt) { return attempt }
-    self = :not_logging(:damaged(storage.file_name(WallId.of(route))))
+    self = :not_logging(:damaged(wall_file.name(WallId.of(route))))
   }
 
   Attempt.new(route, 1)

@@ -1,7 +1,5 @@
 // The logbook's folder. Each wall has a file of its own, so a move costs the same to save however
 // many walls there are, and can't harm another wall's record.
-import bytes
-import crc
 import file_changes { Snapshot }
 import file_details
 import io
@@ -9,6 +7,7 @@ import settings
 import system
 import unix { Metadata }
 import ./logbook { Entry, Logbook, WallId }
+import ./wall_file
 
 // Why nothing is being logged. If one file is the cause, `file` is its name.
 pub type Trouble =
@@ -26,8 +25,6 @@ pub fn Trouble.file(self) -> Text? {
     :unreadable(file) | :unwritable(file) | :changed(file) => file
   }
 }
-
-const extension = ".wall"
 
 // A relative XDG_DATA_HOME counts as unset, or each working folder would have its own logbook.
 pub fn find_folder() -> Path {
@@ -65,16 +62,15 @@ pub fn lock(folder: Path) -> io.Lock {
 // copied for each key that's pressed.
 pub type Folder { path: Path, locked: Metadata, known: Frozen<Map<WallId, Frozen<Snapshot>>> }
 
-// Other files are passed over, such as one that was left by a kill in the middle of a save.
 pub fn load(folder: Path, held: io.Lock) -> (Logbook, Folder) {
   locked = file_details.metadata_of(held.file) catch _ { fail Trouble.unreadable(none) }
   names = io.list_names(folder) catch _ { fail Trouble.unreadable(none) }
   var entries = List<Entry>(), known = Map<WallId, Frozen<Snapshot>>()
   for name in names {
-    if name.starts_with(".") or not name.ends_with(extension) { continue }
+    if not wall_file.is_in_logbook(name) { continue }
     contents = read_file(folder, name) catch _ { fail Trouble.unreadable(name) }
-    entry = decode(contents) else fail Trouble.damaged(name)
-    if name != file_name(entry.wall) { fail Trouble.damaged(name) }
+    entry = wall_file.decode(contents) else fail Trouble.damaged(name)
+    if name != wall_file.name(entry.wall) { fail Trouble.damaged(name) }
     known[entry.wall] = Frozen.of(Snapshot { bytes: contents })
     entries.push(entry)
   }
@@ -109,7 +105,7 @@ fn why_unwritable(folder: Path, name: Str, error: io.Error) -> Trouble {
 // The file has the old entry or the new one, even after a power cut. A signal doesn't stop the
 // save, since the screen may still show the move.
 pub fn Folder.save(edit self, entry: Entry) {
-  (name, contents) = (file_name(entry.wall), encode(entry))
+  (name, contents) = (wall_file.name(entry.wall), wall_file.encode(entry))
   known = @known.get(entry.wall) else Frozen.of(Snapshot { bytes: none })
   as_cleanup(() => {
     if not @is_in_place() { fail Trouble.changed(none) }
@@ -145,22 +141,3 @@ fn has_changed(folder: Path, name: Str, known: Snapshot) -> Bool {
     true
   }
 }
-
-pub fn file_name(wall: WallId) -> Text { "{wall.grade.name}_{wall.seed}{extension}" }
-
-// A checksum comes first, since a changed byte could otherwise pass for a better ascent.
-pub fn encode(entry: Entry) -> List<u8> {
-  body = bytes.encode(entry)
-  concat([crc.crc32(0, body).be_bytes(), body])
-}
-
-fn decode(contents: [u8]) -> Entry? {
-  checksum = try contents.be32(0)
-  body = contents[4..]
-  if crc.crc32(0, body) != checksum { return none }
-  entry = try bytes.try_decode<Entry>(body)
-  if is_count(entry.attempts) and is_count(entry.last_played) { entry } else { none }
-}
-
-// No play could count past a Size, and counting on from there could overflow.
-fn is_count(number: Int) -> Bool { number >= 1 and Size.of(number) is not none }

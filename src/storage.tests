@@ -1,24 +1,8 @@
 import codec
 import system { FakeDisk, FakeEnv }
-import ./ascent { Ascent }
-import ./attempt { Progress }
-import ./fixtures
+import ./fixtures { sample_entry }
 
 with Env = FakeEnv.new(), Fs, Disk, FileInfo, FileControl = FakeDisk.new()
-
-fn sample() -> Entry {
-  Entry {
-    wall: WallId { grade: :hard, seed: -5 },
-    par: 30,
-    attempts: 2,
-    best: Ascent { style: :dogged, moves: 28 },
-    unfinished: Progress {
-      style: :redpoint,
-      moves: [:rest, :reach(:left_hand, fixtures.hold(1, 2))],
-    },
-    last_played: 7,
-  }
-}
 
 const sample_file = "book/hard_-5.wall"
 
@@ -75,57 +59,45 @@ test "a file from before projects could be given up still opens, and its wall is
       + "07823407e6d262c02ad7c2851cc0277b82503bad42c0d1d5828badf8b20102c04c1e"
   ) else panic("that's hex")
 
-  expect load_book().latest_first() == [Frozen.of(Entry { ..sample(), best: none })]
+  expect load_book().latest_first() == [Frozen.of(Entry { ..sample_entry(), best: none })]
 
   // Today's bytes for that entry differ, which isn't a change behind the program's back.
-  save_in_book(sample())
-  expect load_book().latest_first() == [Frozen.of(sample())]
-}
-
-test "a file with any bit changed, or cut short anywhere, is damaged" {
-  whole = encode(sample())
-  for at in 0..whole.size {
-    expect decode(whole[..at]) is none
-    for bit in 0..8 {
-      var changed = copy whole
-      changed[at] ^= u8(1 << bit)
-      expect decode(changed) is none
-    }
-  }
+  save_in_book(sample_entry())
+  expect load_book().latest_first() == [Frozen.of(sample_entry())]
 }
 
 test "one bad file makes the logbook damaged" {
-  save_in_book(sample())
+  save_in_book(sample_entry())
   wall = WallId { grade: :easy, seed: 1 }
   Fs.files["book/easy_1.wall"] = each(
     copy "junk".bytes,
-    encode(sample()),
-    encode(Entry { ..sample(), wall, attempts: 0 }),
-    encode(Entry { ..sample(), wall, attempts: Int.max_value() }),
-    encode(Entry { ..sample(), wall, last_played: Int.max_value() }),
+    wall_file.encode(sample_entry()),
+    wall_file.encode(Entry { ..sample_entry(), wall, attempts: 0 }),
+    wall_file.encode(Entry { ..sample_entry(), wall, attempts: Int.max_value() }),
+    wall_file.encode(Entry { ..sample_entry(), wall, last_played: Int.max_value() }),
   )
 
   expect load_book() fails :damaged("easy_1.wall")
 }
 
 test "files that aren't the logbook's are passed over" {
-  save_in_book(sample())
+  save_in_book(sample_entry())
   for name in ["notes.txt", "._hard_-5.wall"] { Fs.files["book/{name}"] = [1] }
-  expect load_book().latest_first() == [Frozen.of(sample())]
+  expect load_book().latest_first() == [Frozen.of(sample_entry())]
 }
 
 test "a file that can't be read isn't taken for one that's missing" {
-  save_in_book(sample())
+  save_in_book(sample_entry())
   Fs.denied = [sample_file]
   expect load_book() fails :unreadable(some("hard_-5.wall"))
 }
 
 test "a trial save and a failed one both leave the folder as it was" {
-  save_in_book(sample())
+  save_in_book(sample_entry())
   before = copy Fs.files
   check_writable("book")
   Fs.free_bytes = 0
-  expect save_in_book(Entry { ..sample(), attempts: 3 }) fails :unwritable(none)
+  expect save_in_book(Entry { ..sample_entry(), attempts: 3 }) fails :unwritable(none)
   expect Fs.files == before
 }
 

@@ -7,7 +7,7 @@ import extra/tui
 import /src/attempt { Progress }
 import /src/climb { Move }
 import /src/logbook { Entry, WallId }
-import /src/storage
+import /src/wall_file
 
 // Types the keys, and plays the program's output on `screen` until that shows `text`.
 fn press(terminal: net.Conn, edit screen: tui.Pane, keys: Str, text: Str, limit: Duration = 5s) {
@@ -27,7 +27,7 @@ fn main() {
     wall = WallId { grade: :easy, seed }
     unfinished = Progress { style: :dogged, moves: List.filled(40, Move.rest) }
     entry = Entry { wall, par: 22, attempts: 3, best: none, unfinished, last_played: 5001 - seed }
-    io.save("one-hold/{storage.file_name(wall)}", storage.encode(entry), durable: false)
+    io.save("one-hold/{wall_file.name(wall)}", wall_file.encode(entry), durable: false)
   }
 
   program = Env.get("PROGRAM") else panic("PROGRAM isn't set")
