@@ -11,7 +11,7 @@ import ./logbook { WallId }
 import ./motion { Motion }
 import ./panel
 import ./setter { Route }
-import ./storage { Trouble }
+import ./trouble { Trouble }
 
 pub type Dialog =
   | help(help.Page)

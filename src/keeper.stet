@@ -2,9 +2,11 @@
 // good, so the player climbs on and nothing more is written.
 import io
 import ./attempt { Attempt }
+import ./location
 import ./logbook { Logbook, WallId }
 import ./setter { Route }
-import ./storage { Trouble }
+import ./storage
+import ./trouble { Trouble }
 import ./wall_file
 
 pub type Keeper = logging(book: Logbook, folder: storage.Folder) | not_logging(Trouble)
@@ -12,7 +14,7 @@ pub type Keeper = logging(book: Logbook, folder: storage.Folder) | not_logging(T
 // Hold the lock for as long as the keeper is used.
 pub fn open() -> (Keeper, io.Lock?) {
   {
-    path = storage.find_folder()
+    path = location.find()
     lock = storage.lock(path)
     (book, folder) = storage.load(path, lock)
     storage.check_writable(path)

@@ -5,7 +5,7 @@ import extra/term_ui as ui
 import extra/tui { Style }
 import ./keys
 import ./screen_size
-import ./storage { Trouble }
+import ./trouble { Trouble }
 
 // A reason has to fit on one row of the panel.
 pub table reason(trouble: Trouble) -> Str {

@@ -8,7 +8,7 @@ import ./game { Game, Mishap, Preview }
 import ./holds { Hold }
 import ./not_logged
 import ./scene
-import ./storage { Trouble }
+import ./trouble { Trouble }
 
 pub const width = 31
 const bar_cells = 20

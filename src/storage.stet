@@ -3,43 +3,11 @@
 import file_changes { Snapshot }
 import file_details
 import io
-import settings
 import system
 import unix { Metadata }
 import ./logbook { Entry, Logbook, WallId }
+import ./trouble { Trouble }
 import ./wall_file
-
-// Why nothing is being logged. If one file is the cause, `file` is its name.
-pub type Trouble =
-  | no_home
-  | in_use
-  | damaged(file: Text)
-  | unreadable(file: Text?)
-  | unwritable(file: Text?)
-  | changed(file: Text?)
-
-pub fn Trouble.file(self) -> Text? {
-  match self {
-    :no_home | :in_use => none
-    :damaged(file) => file
-    :unreadable(file) | :unwritable(file) | :changed(file) => file
-  }
-}
-
-// A relative XDG_DATA_HOME counts as unset, or each working folder would have its own logbook.
-pub fn find_folder() -> Path {
-  found = {
-    if Env.get("XDG_DATA_HOME") is some(data_home) and data_home.path_text().starts_with("/") {
-      settings.path("XDG_DATA_HOME/one-hold")
-    } else {
-      settings.path("HOME/.local/share/one-hold")
-    }
-  } catch _ {
-    fail Trouble.unreadable(none)
-  }
-
-  found else fail Trouble.no_home
-}
 
 // Keeps other copies of the program out until the lock is dropped, or this one ends in any way.
 pub fn lock(folder: Path) -> io.Lock {

@@ -1,8 +1,8 @@
 import codec
-import system { FakeDisk, FakeEnv }
+import system { FakeDisk }
 import ./fixtures { sample_entry }
 
-with Env = FakeEnv.new(), Fs, Disk, FileInfo, FileControl = FakeDisk.new()
+with Fs, Disk, FileInfo, FileControl = FakeDisk.new()
 
 const sample_file = "book/hard_-5.wall"
 
@@ -12,36 +12,6 @@ fn save_in_book(entry: Entry) {
   held = lock("book")
   var folder = load("book", held).1
   folder.save(entry)
-}
-
-test "the folder is under XDG_DATA_HOME, or else under HOME" {
-  expect find_folder() fails :no_home
-  Env.vars["HOME"] = "/me"
-  expect find_folder().display() == "/me/.local/share/one-hold"
-  Env.vars["XDG_DATA_HOME"] = ""
-  expect find_folder().display() == "/me/.local/share/one-hold"
-  Env.vars["XDG_DATA_HOME"] = "/data"
-  expect find_folder().display() == "/data/one-hold"
-}
-
-type PathPart = slash | dot | tilde | space | dollar | name
-
-table spelling(part: PathPart) -> Str {
-  :slash  => "/"
-  :dot    => "."
-  :tilde  => "~"
-  :space  => " "
-  :dollar => "$"
-  :name   => "data"
-}
-
-test "whatever XDG_DATA_HOME is, the folder doesn't depend on where I start" (parts: [PathPart]) {
-  data_home = parts.map(part => spelling(part)).join("")
-  Env.vars["HOME"] = "/me"
-  Env.vars["XDG_DATA_HOME"] = data_home
-  folder = find_folder().display()
-  expect folder.starts_with("/") and folder.ends_with("/one-hold")
-  expect (folder == "/me/.local/share/one-hold") == (parts.first() != :slash)
 }
 
 test "any entry is read back as it was saved" (drawn: Entry, attempts: u32, plays: u32) {
