@@ -14,10 +14,7 @@ pub type Keeper = logging(book: Logbook, folder: storage.Folder) | not_logging(T
 // Hold the lock for as long as the keeper is used.
 pub fn open() -> (Keeper, io.Lock?) {
   {
-    path = location.find()
-    lock = storage.lock(path)
-    (book, folder) = storage.load(path, lock)
-    storage.check_writable(path)
+    (book, folder, lock) = storage.open(location.find())
     return (:logging(book, folder), lock)
   } catch trouble {
     return (:not_logging(trouble), none)

@@ -9,19 +9,6 @@ import ./logbook { Entry, Logbook, WallId }
 import ./trouble { Trouble }
 import ./wall_file
 
-// Keeps other copies of the program out until the lock is dropped, or this one ends in any way.
-pub fn lock(folder: Path) -> io.Lock {
-  io.make_folders(folder) catch _ {
-    there = io.stat_no_follow(folder) catch _ { none }
-    is_in_the_way = there is some(stat) and stat.kind is not :folder
-    fail Trouble.unwritable(if is_in_the_way { "one-hold" } else { none })
-  }
-
-  io.lock("{folder}/", wait: 0s) catch e {
-    fail if e.reason is :busy { Trouble.in_use } else { Trouble.unreadable(none) }
-  }
-}
-
 // `locked` identifies the folder that this run locked. While the lock keeps that open, no new
 // folder can be given its identity.
 //
@@ -30,43 +17,65 @@ pub fn lock(folder: Path) -> io.Lock {
 // copied for each key that's pressed.
 pub type Folder { path: Path, locked: Metadata, known: Frozen<Map<WallId, Frozen<Snapshot>>> }
 
-pub fn load(folder: Path, held: io.Lock) -> (Logbook, Folder) {
-  locked = file_details.metadata_of(held.file) catch _ { fail Trouble.unreadable(none) }
-  names = io.list_names(folder) catch _ { fail Trouble.unreadable(none) }
+// Hold the lock for as long as the folder is used. It's taken first, so that no other copy can save
+// while this one reads.
+pub fn open(path: Path) -> (Logbook, Folder, io.Lock) {
+  lock = lock_folder(path)
+  (book, folder) = load(path, lock)
+  check_writable(path)
+  (book, folder, lock)
+}
+
+// Keeps other copies of the program out until the lock is dropped, or this one ends in any way.
+fn lock_folder(path: Path) -> io.Lock {
+  io.make_folders(path) catch _ {
+    there = io.stat_no_follow(path) catch _ { none }
+    is_in_the_way = there is some(stat) and stat.kind is not :folder
+    fail Trouble.unwritable(if is_in_the_way { "one-hold" } else { none })
+  }
+
+  io.lock("{path}/", wait: 0s) catch e {
+    fail if e.reason is :busy { Trouble.in_use } else { Trouble.unreadable(none) }
+  }
+}
+
+fn load(path: Path, lock: io.Lock) -> (Logbook, Folder) {
+  locked = file_details.metadata_of(lock.file) catch _ { fail Trouble.unreadable(none) }
+  names = io.list_names(path) catch _ { fail Trouble.unreadable(none) }
   var entries = List<Entry>(), known = Map<WallId, Frozen<Snapshot>>()
   for name in names {
     if not wall_file.is_in_logbook(name) { continue }
-    contents = read_file(folder, name) catch _ { fail Trouble.unreadable(name) }
+    contents = read_file(path, name) catch _ { fail Trouble.unreadable(name) }
     entry = wall_file.decode(contents) else fail Trouble.damaged(name)
     if name != wall_file.name(entry.wall) { fail Trouble.damaged(name) }
     known[entry.wall] = Frozen.of(Snapshot { bytes: contents })
     entries.push(entry)
   }
 
-  (Logbook.new(entries), Folder { path: folder, locked, known: Frozen.of(known) })
+  (Logbook.new(entries), Folder { path, locked, known: Frozen.of(known) })
 }
 
 // Unlike io.read, this doesn't wait forever on a named pipe.
-fn read_file(folder: Path, name: Str, max_bytes: Int = system.no_limit) -> List<u8> {
-  file_details.open_regular_file("{folder}/{name}").read_all(max_bytes)
+fn read_file(path: Path, name: Str, max_bytes: Int = system.no_limit) -> List<u8> {
+  file_details.open_regular_file("{path}/{name}").read_all(max_bytes)
 }
 
 // This lets the player be told before an ONSIGHT is at stake.
-pub fn check_writable(folder: Path) {
-  try_saving(folder, "trial") catch e { fail why_unwritable(folder, "trial", e) }
+fn check_writable(path: Path) {
+  try_saving(path, "trial") catch e { fail why_unwritable(path, "trial", e) }
 }
 
 type OnlyTrying {}
 
 // Begins a save and abandons it.
-fn try_saving(folder: Path, name: Str) {
-  io.save_with("{folder}/{name}", _ => fail OnlyTrying {}) catch OnlyTrying(_) {}
+fn try_saving(path: Path, name: Str) {
+  io.save_with("{path}/{name}", _ => fail OnlyTrying {}) catch OnlyTrying(_) {}
 }
 
 // A file is to blame if it was refused, and the folder would take another.
-fn why_unwritable(folder: Path, name: Str, error: io.Error) -> Trouble {
+fn why_unwritable(path: Path, name: Str, error: io.Error) -> Trouble {
   if error.reason is not :denied | :is_folder | :not_file { return :unwritable(none) }
-  try_saving(folder, "{name}.other") catch _ { return :unwritable(none) }
+  try_saving(path, "{name}.other") catch _ { return :unwritable(none) }
   :unwritable(name)
 }
 
@@ -91,15 +100,15 @@ pub fn Folder.save(edit self, entry: Entry) {
 // A lock moves with its folder, so it keeps nobody out of another that takes the same path.
 fn Folder.is_in_place(self) -> Bool {
   there = file_details.metadata(@path, follow: true) catch _ { fail Trouble.unwritable(none) }
-  there is some(folder) and folder.is_same_file(@locked)
+  there is some(found) and found.is_same_file(@locked)
 }
 
-fn has_changed(folder: Path, name: Str, known: Snapshot) -> Bool {
+fn has_changed(path: Path, name: Str, known: Snapshot) -> Bool {
   {
     if known.bytes is some(held) {
-      read_file(folder, name, max_bytes: held.size) != held
+      read_file(path, name, max_bytes: held.size) != held
     } else {
-      io.exists("{folder}/{name}")
+      io.exists("{path}/{name}")
     }
   } catch e {
     if e.reason is not :missing | :too_large | :is_folder | :not_file {

@@ -6,11 +6,11 @@ with Fs, Disk, FileInfo, FileControl = FakeDisk.new()
 
 const sample_file = "book/hard_-5.wall"
 
-fn load_book() -> Logbook { load("book", lock("book")).0 }
+fn load_book() -> Logbook { open("book").0 }
 
 fn save_in_book(entry: Entry) {
-  held = lock("book")
-  var folder = load("book", held).1
+  (_, opened, _lock) = open("book")
+  var folder = opened
   folder.save(entry)
 }
 
@@ -65,15 +65,17 @@ test "a file that can't be read isn't taken for one that's missing" {
 test "a trial save and a failed one both leave the folder as it was" {
   save_in_book(sample_entry())
   before = copy Fs.files
-  check_writable("book")
+
+  // Opening makes the trial save.
+  var folder = open("book").1
   Fs.free_bytes = 0
-  expect save_in_book(Entry { ..sample_entry(), attempts: 3 }) fails :unwritable(none)
+  expect folder.save(Entry { ..sample_entry(), attempts: 3 }) fails :unwritable(none)
   expect Fs.files == before
 }
 
 test "only one lock is held at a time" {
-  held = lock("book")
-  expect lock("book") fails :in_use
+  held = open("book")
+  expect open("book") fails :in_use
   _ = take held
-  _ = lock("book")
+  _ = open("book")
 }
