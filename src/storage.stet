@@ -9,6 +9,8 @@ import ./logbook { Entry, Logbook, WallId }
 import ./trouble { Trouble }
 import ./wall_file
 
+part storage_blame, storage_lock
+
 // `locked` identifies the folder that this run locked. While the lock keeps that open, no new
 // folder can be given its identity.
 //
@@ -26,26 +28,13 @@ pub fn open(path: Path) -> (Logbook, Folder, io.Lock) {
   (book, folder, lock)
 }
 
-// Keeps other copies of the program out until the lock is dropped, or this one ends in any way.
-fn lock_folder(path: Path) -> io.Lock {
-  io.make_folders(path) catch _ {
-    there = io.stat_no_follow(path) catch _ { none }
-    is_in_the_way = there is some(stat) and stat.kind is not :folder
-    fail Trouble.unwritable(if is_in_the_way { "one-hold" } else { none })
-  }
-
-  io.lock("{path}/", wait: 0s) catch e {
-    fail if e.reason is :busy { Trouble.in_use } else { Trouble.unreadable(none) }
-  }
-}
-
 fn load(path: Path, lock: io.Lock) -> (Logbook, Folder) {
-  locked = file_details.metadata_of(lock.file) catch _ { fail Trouble.unreadable(none) }
-  names = io.list_names(path) catch _ { fail Trouble.unreadable(none) }
+  locked = file_details.metadata_of(lock.file) catch e { fail blame(path, :reading_folder, e) }
+  names = io.list_names(path) catch e { fail blame(path, :reading_folder, e) }
   var entries = List<Entry>(), known = Map<WallId, Frozen<Snapshot>>()
   for name in names {
     if not wall_file.is_in_logbook(name) { continue }
-    contents = read_file(path, name) catch _ { fail Trouble.unreadable(name) }
+    contents = read_file(path, name) catch e { fail blame(path, :loading(name), e) }
     entry = wall_file.decode(contents) else fail Trouble.damaged(name)
     if name != wall_file.name(entry.wall) { fail Trouble.damaged(name) }
     known[entry.wall] = Frozen.of(Snapshot { bytes: contents })
@@ -60,9 +49,13 @@ fn read_file(path: Path, name: Str, max_bytes: Int = system.no_limit) -> List<u8
   file_details.open_regular_file("{path}/{name}").read_all(max_bytes)
 }
 
+// The trial is abandoned, so no file of this name is ever made. Any name would do that isn't a
+// wall's, since one wall's read-only file mustn't stop the logging of the others.
+const trial_name = "trial"
+
 // This lets the player be told before an ONSIGHT is at stake.
 fn check_writable(path: Path) {
-  try_saving(path, "trial") catch e { fail why_unwritable(path, "trial", e) }
+  try_saving(path, trial_name) catch e { fail blame(path, :trying(trial_name), e) }
 }
 
 type OnlyTrying {}
@@ -70,13 +63,6 @@ type OnlyTrying {}
 // Begins a save and abandons it.
 fn try_saving(path: Path, name: Str) {
   io.save_with("{path}/{name}", _ => fail OnlyTrying {}) catch OnlyTrying(_) {}
-}
-
-// A file is to blame if it was refused, and the folder would take another.
-fn why_unwritable(path: Path, name: Str, error: io.Error) -> Trouble {
-  if error.reason is not :denied | :is_folder | :not_file { return :unwritable(none) }
-  try_saving(path, "{name}.other") catch _ { return :unwritable(none) }
-  :unwritable(name)
 }
 
 // The file has the old entry or the new one, even after a power cut. A signal doesn't stop the
@@ -88,33 +74,18 @@ pub fn Folder.save(edit self, entry: Entry) {
     if not @is_in_place() { fail Trouble.changed(none) }
 
     // The save compares the file again, but it can't tell a link or a folder from other faults.
-    if has_changed(@path, name, known) { fail Trouble.changed(name) }
+    is_known = @has_same_file(name, known) catch e { fail blame(@path, :comparing(name), e) }
+    if not is_known { fail Trouble.changed(name) }
     known.replace_if_unchanged("{@path}/{name}", contents) catch e {
-      fail if e.reason is :changed { Trouble.changed(name) } else { why_unwritable(@path, name, e) }
+      fail blame(@path, :saving(name), e)
     }
   })
 
   @known.edit_value(files => files[entry.wall] = Frozen.of(Snapshot { bytes: contents }))
 }
 
-// A lock moves with its folder, so it keeps nobody out of another that takes the same path.
-fn Folder.is_in_place(self) -> Bool {
-  there = file_details.metadata(@path, follow: true) catch _ { fail Trouble.unwritable(none) }
-  there is some(found) and found.is_same_file(@locked)
-}
-
-fn has_changed(path: Path, name: Str, known: Snapshot) -> Bool {
-  {
-    if known.bytes is some(held) {
-      read_file(path, name, max_bytes: held.size) != held
-    } else {
-      io.exists("{path}/{name}")
-    }
-  } catch e {
-    if e.reason is not :missing | :too_large | :is_folder | :not_file {
-      fail Trouble.unreadable(name)
-    }
-
-    true
-  }
+// It reads no further than the known bytes go, so a huge file can't hold up a key.
+fn Folder.has_same_file(self, name: Str, known: Snapshot) -> Bool {
+  held = known.bytes else return not io.exists("{@path}/{name}")
+  read_file(@path, name, max_bytes: held.size) == held
 }
