@@ -1,5 +1,5 @@
 import random
-import ./fixtures
+import ./fixtures { play }
 import ./setter { Grade }
 
 test "following the hints gets to the top, however badly the climb began" {
@@ -8,8 +8,7 @@ test "following the hints gets to the top, however badly the climb began" {
   var game = Game.new(route), coach = Coach.new(route), rng = random.new(1)
   for _ in 0..each(0, 5, 40) {
     (move, _) = rng.choice(route.wall.safe_moves(game.climber)) else break
-    game.choose(move)
-    game.commit()
+    play(edit game, move)
   }
 
   for asked in 0..200 {
@@ -32,18 +31,10 @@ test "following the hints gets to the top, however badly the climb began" {
 test "after a fall, it says how far to rewind" {
   var game = Game.new(fixtures.short_route())
   var coach = Coach.new(game.route)
-  while game.mishap is none {
-    game.choose(:rest)
-    game.commit()
-  }
+  while game.mishap is none { play(edit game, :rest) }
 
   // Finishing takes 16 grip from one hand, which has 2, 9, 16 and 23 at each move further back.
   expect coach.hint(game) == :rewind(4)
-}
-
-fn Game.make(edit self, move: Move) {
-  @choose(move)
-  @commit()
 }
 
 // Returns the moves that were hinted, after any rewinds that were asked for first.
@@ -58,7 +49,7 @@ fn Coach.lead_to_the_top(edit self, take game: Game) -> List<Move> {
     expect not seen.has(game.climber)
     seen.add(game.climber)
     line.push(move)
-    game.make(move)
+    play(edit game, move)
   }
 
   expect game.is_won()
@@ -73,7 +64,7 @@ test "whatever was hinted before, hints reach the top, and from the start keep t
   var game = Game.new(route), coach = Coach.new(route), rng = random.new(seed)
   for _ in 0..8 {
     (move, _) = rng.choice(route.wall.safe_moves(game.climber)) else break
-    game.make(move)
+    play(edit game, move)
     _ = coach.lead_to_the_top(game)
     expect coach.lead_to_the_top(Game.new(route)) == route.line
   }

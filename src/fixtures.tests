@@ -2,6 +2,7 @@
 import ./ascent { Ascent }
 import ./attempt { Progress }
 import ./body { Limb, Limbs }
+import ./climb { Move }
 import ./game { Game }
 import ./holds { Hold, Kind, Point }
 import ./logbook { Entry, WallId }
@@ -51,6 +52,11 @@ pub fn sample_entry() -> Entry {
   }
 }
 
+pub fn play(edit game: Game, move: Move) {
+  game.choose(move)
+  game.commit()
+}
+
 // The game with each move that it offers chosen in turn.
 fn each_choice(take game: Game) -> List<Game> {
   game.choose(:rest)
@@ -73,16 +79,14 @@ pub fn previews() -> List<Game> {
     var climbing = Game.new(route)
     for move in route.line {
       games.append(each_choice(climbing))
-      climbing.choose(move)
-      climbing.commit()
+      play(edit climbing, move)
     }
   }
 
   var tiring = Game.new(short_route())
   for rests in 0..=14 {
     if rests >= 12 { games.append(each_choice(tiring)) }
-    tiring.choose(:rest)
-    tiring.commit()
+    play(edit tiring, :rest)
   }
 
   games

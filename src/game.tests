@@ -1,11 +1,6 @@
 import random
-import ./fixtures
+import ./fixtures { play }
 import ./setter { Grade }
-
-fn Game.play(edit self, move: Move) {
-  @choose(move)
-  @commit()
-}
 
 test "the setter's line can be played, is shown as safe, and wins only at its end" {
   route = setter.set_route(1, each(Grade.all))
@@ -13,7 +8,7 @@ test "the setter's line can be played, is shown as safe, and wins only at its en
   for move in route.line {
     expect not game.is_over()
     expect Game { ..game, choice: :move(move) }.preview()?.verdict == :safe
-    game.play(move)
+    play(edit game, move)
   }
 
   expect game.is_won()
@@ -80,7 +75,7 @@ test "random play from all along the route keeps to the preview, and can be repl
 
     game.cancel()
     expect Game.replay(route, game.moves) == game
-    along.play(move)
+    play(edit along, move)
   }
 
   expect falls > 0

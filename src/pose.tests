@@ -1,8 +1,7 @@
 import ./climb { Climber }
 import ./fixtures { hold, upright }
+import ./screens { distance }
 import ./setter
-
-fn distance(a: Spot, b: Spot) -> F64 { ((a.x - b.x).powi(2) + (a.y - b.y).powi(2)).sqrt() }
 
 fn expect_bones_fit(pose: Pose) {
   for limb in Limb.all {

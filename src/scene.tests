@@ -1,4 +1,4 @@
-import ./fixtures
+import ./fixtures { play }
 import ./screens { Line, Picture }
 import ./setter
 
@@ -31,8 +31,7 @@ test "each hold that a limb is aimed at is on the screen, in brackets" {
       }
     }
 
-    game.choose(move)
-    game.commit()
+    play(edit game, move)
   }
 }
 
