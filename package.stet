@@ -4,4 +4,4 @@ stet 55 sha384:26ddffcae810c9e652173bd82c143449b901fbec22662ef3d37be99e9c436ea6b
 limits src/main.stet
   may edit $HOME/.local/share/one-hold, $XDG_DATA_HOME/one-hold
   may run nothing
-  only src/storage, test/many_walls, test/run may use files
+  only src/storage, test/many_walls, test/running may use files
