@@ -7,7 +7,7 @@ test "following the hints gets to the top, however badly the climb began" {
   route = setter.set_route(6, each(Grade.all))
   var game = Game.new(route), coach = Coach.new(route), rng = random.new(1)
   for _ in 0..each(0, 5, 40) {
-    (move, _) = rng.choice(route.wall.safe_moves(game.climber)) else break
+    (move, _) = rng.choice(route.wall.moves_that_hold(game.climber)) else break
     play(edit game, move)
   }
 
@@ -63,7 +63,7 @@ test "whatever was hinted before, hints reach the top, and from the start keep t
   route = setter.set_route(1, :hard)
   var game = Game.new(route), coach = Coach.new(route), rng = random.new(seed)
   for _ in 0..8 {
-    (move, _) = rng.choice(route.wall.safe_moves(game.climber)) else break
+    (move, _) = rng.choice(route.wall.moves_that_hold(game.climber)) else break
     play(edit game, move)
     _ = coach.lead_to_the_top(game)
     expect coach.lead_to_the_top(Game.new(route)) == route.line

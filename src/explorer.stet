@@ -87,7 +87,7 @@ fn try_moves(
   }
 
   tried.add(lead.climber)
-  moves = wall.safe_moves_among(lead.climber, possible)
+  moves = wall.moves_that_hold_among(lead.climber, possible)
   for at, (move, next) in moves {
     invariant every (_, done) in moves[..at] { is_met(tried, leads.items(), done) }
 

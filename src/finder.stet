@@ -11,20 +11,22 @@ const beam_width = 40
 // The search gives up after this many moves that get no climber any higher.
 const patience = 12
 
-type Attempt { climber: Climber, line: List<Move> }
+// A climber in the beam, with the moves that led there.
+type Candidate { climber: Climber, line: List<Move> }
+
 type Step { from: Size, move: Move, climber: Climber }
 
 // Returns moves that take the climber to the top, with more than `reserve` grip left in each hand
 // all the way.
 pub fn find_line(wall: Wall, start: Climber, reserve: Int = 0) -> List<Move>? {
-  var beam: List<Attempt> = [Attempt { climber: start, line: [] }]
+  var beam: List<Candidate> = [Candidate { climber: start, line: [] }]
   var freshest = Map<Limbs<Hold>, Int>(), highest = height(start), stalled = 0
   while stalled < patience {
-    if beam.first_where(attempt => attempt.climber.has_topped_out()) is some(winner) {
+    if beam.first_where(candidate => candidate.climber.has_topped_out()) is some(winner) {
       return winner.line
     }
 
-    var next = List<Attempt>()
+    var next = List<Candidate>()
     stalled += 1
     for step in best_steps_first(wall, beam, reserve) {
       if next.size == beam_width { break }
@@ -33,7 +35,7 @@ pub fn find_line(wall: Wall, start: Climber, reserve: Int = 0) -> List<Move>? {
       holds = step.climber.stance.holds
       if freshest.get(holds) is some(grip) and grip >= total_grip(step.climber) { continue }
       freshest[holds] = total_grip(step.climber)
-      next.push(Attempt { climber: step.climber, line: beam[step.from].line + [step.move] })
+      next.push(Candidate { climber: step.climber, line: beam[step.from].line + [step.move] })
       if height(step.climber) > highest { (highest, stalled) = (height(step.climber), 0) }
     }
 
@@ -43,10 +45,10 @@ pub fn find_line(wall: Wall, start: Climber, reserve: Int = 0) -> List<Move>? {
   none
 }
 
-fn best_steps_first(wall: Wall, beam: [Attempt], reserve: Int) -> List<Step> {
+fn best_steps_first(wall: Wall, beam: [Candidate], reserve: Int) -> List<Step> {
   var steps = List<Step>()
-  for from, attempt in beam {
-    for (move, climber) in wall.safe_moves(attempt.climber) {
+  for from, candidate in beam {
+    for (move, climber) in wall.moves_that_hold(candidate.climber) {
       if min(climber.grip.left, climber.grip.right) > reserve {
         steps.push(Step { from, move, climber })
       }

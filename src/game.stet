@@ -179,7 +179,7 @@ spec fn Game.can_go_on(self, climber: Climber) -> Bool {
 fn Game.is_dead_end(self, climber: Climber) -> Bool {
   claim result == not @can_go_on(climber)
 
-  not climber.has_topped_out() and @route.wall.safe_moves(climber).is_empty()
+  not climber.has_topped_out() and @route.wall.moves_that_hold(climber).is_empty()
 }
 
 // Makes the chosen move, even if it's a fall.

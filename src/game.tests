@@ -63,7 +63,7 @@ test "random play from all along the route keeps to the preview, and can be repl
         else => {
           game.commit()
           shown = before.preview() else continue
-          can_go_on = game.is_won() or not route.wall.safe_moves(game.climber).is_empty()
+          can_go_on = game.is_won() or not route.wall.moves_that_hold(game.climber).is_empty()
           expect (shown.verdict is :safe) == (game.mishap is none and can_go_on)
           if game.mishap is not none { falls += 1 }
         }

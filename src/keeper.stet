@@ -12,7 +12,7 @@ import ./wall_file
 pub type Keeper = logging(book: Logbook, folder: storage.Folder) | not_logging(Trouble)
 
 // Hold the lock for as long as the keeper is used.
-pub fn open() -> (Keeper, io.Lock?) {
+pub fn Keeper.open() -> (Keeper, io.Lock?) {
   {
     (book, folder, lock) = storage.open(location.find())
     return (:logging(book, folder), lock)
@@ -59,7 +59,7 @@ pub fn Keeper.attempt_on(edit self, route: Route) -> Attempt {
 // The wall in the list's first row, if its attempt is unfinished.
 pub fn Keeper.waiting_wall(self) -> WallId? {
   :logging(book, _) = self else return none
-  entries = book.latest_first()
+  entries = book.listed_latest_first()
   last = try entries.first()
   if last.unfinished is none { none } else { last.wall }
 }

@@ -15,7 +15,7 @@ pub type Listing {
 
 // If `selected` is past the end, the last row is chosen.
 pub fn Listing.new(book: Logbook, selected: Size) -> Listing {
-  rows = book.latest_first()
+  rows = book.listed_latest_first()
   clean = rows.filter(entry => entry.best is some(best) and best.style.is_clean)
   Listing {
     topped: rows.count(entry => entry.best is not none),

@@ -142,7 +142,7 @@ pub fn Logbook.attempt_on(self, route: Route) -> Attempt? {
 }
 
 // The walls that are listed, which are all but those given up.
-pub fn Logbook.latest_first(self) -> List<Frozen<Entry>> {
+pub fn Logbook.listed_latest_first(self) -> List<Frozen<Entry>> {
   claim every row in result { not row.is_given_up }
   claim every _, kept in @entries { kept.is_given_up or result.has(kept) }
 

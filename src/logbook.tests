@@ -8,7 +8,8 @@ fn Logbook.visit(self, route: Route) -> Attempt {
   @attempt_on(route) else panic("only real attempts were logged")
 }
 
-// A plain model of one wall, from the ticket's words. It keeps every ascent.
+// A plain model of one wall, from README.md's rules for styles and the logbook. It keeps every
+// ascent.
 data Model {
   ended: Int = 0,
   has_begun: Bool = false,
@@ -94,7 +95,7 @@ test "random play on three walls matches a plain model, and each climb waits as 
 
     expect attempt.number == model.ended + 1 and attempt.style == model.style()
     expect book.best(wall) == model.best()
-    expect book.latest_first().map(entry => entry.wall) == listed
+    expect book.listed_latest_first().map(entry => entry.wall) == listed
     left[at] = attempt
   }
 }

@@ -56,8 +56,8 @@ fn run_on_screen(edit app: App) -> ui.Ending {
   ending
 }
 
-fn first_wall(options: Options, log: Keeper) -> WallId {
-  if options.grade is none and options.seed is none and log.waiting_wall() is some(wall) {
+fn first_wall(options: Options, keeper: Keeper) -> WallId {
+  if options.grade is none and options.seed is none and keeper.waiting_wall() is some(wall) {
     return wall
   }
 
@@ -66,9 +66,9 @@ fn first_wall(options: Options, log: Keeper) -> WallId {
 
 pub fn main() -> u8 {
   options = cli.read<Options>("one-hold") catch e { return cli.report(e) }
-  (log, _lock) = keeper.open()
-  wall = first_wall(options, log)
-  var app = App.new(log, setter.set_route(wall.seed, wall.grade))
+  (keeper, _lock) = Keeper.open()
+  wall = first_wall(options, keeper)
+  var app = App.new(keeper, setter.set_route(wall.seed, wall.grade))
   ending = run_on_screen(edit app) catch e {
     return io.report(1, "one-hold: can't use the terminal: {e}")
   }

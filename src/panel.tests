@@ -138,7 +138,7 @@ test "a verdict's words and color say what then happens" {
         :slipped(limb) => ("FALL Your {limb.title} would slip off the {kind.name}.", :red)
         :fingers_gave_out(limb) => ("FALL Your {limb.title} would give out.", :red)
       }
-    } else if next.is_won() or not next.route.wall.safe_moves(next.climber).is_empty() {
+    } else if next.is_won() or not next.route.wall.moves_that_hold(next.climber).is_empty() {
       ("SAFE Press Enter to commit.", :green)
     } else {
       ("DEAD END This holds, but every move after it is a fall.", :yellow)

@@ -15,7 +15,7 @@ test "no bone is drawn too long, at any step of any move along a route" {
   route = setter.set_route(3, :severe)
   var climber = Climber.new(route.wall.start)
   for move in route.line {
-    for (_, next) in route.wall.safe_moves(climber) {
+    for (_, next) in route.wall.moves_that_hold(climber) {
       for step in 0..=steps { expect_bones_fit(between(climber.stance, next.stance, step)) }
     }
 

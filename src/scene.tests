@@ -46,7 +46,7 @@ test "the brackets have the color of what then happens, and a fall marks the hol
   for game in fixtures.previews() {
     var next = copy game
     next.commit()
-    can_go_on = next.is_won() or not next.route.wall.safe_moves(next.climber).is_empty()
+    can_go_on = next.is_won() or not next.route.wall.moves_that_hold(next.climber).is_empty()
     color: Color = if next.mishap is not none { :red } else if can_go_on { :green } else { :yellow }
     if game.choice is :move(:reach(_, hold)) {
       expect_marks(Picture.new(drawn(game)), hold, "[]", color)

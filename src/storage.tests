@@ -19,7 +19,7 @@ test "any entry is read back as it was saved" (drawn: Entry, attempts: u32, play
   save_in_book(entry)
   book = load_book()
   expect book.entry(entry.wall) == Frozen.of(entry)
-  expect book.latest_first() == if entry.is_given_up { [] } else { [Frozen.of(entry)] }
+  expect book.listed_latest_first() == if entry.is_given_up { [] } else { [Frozen.of(entry)] }
 }
 
 test "a file from before projects could be given up still opens, and its wall is listed" {
@@ -29,11 +29,11 @@ test "a file from before projects could be given up still opens, and its wall is
       + "07823407e6d262c02ad7c2851cc0277b82503bad42c0d1d5828badf8b20102c04c1e"
   ) else panic("that's hex")
 
-  expect load_book().latest_first() == [Frozen.of(Entry { ..sample_entry(), best: none })]
+  expect load_book().listed_latest_first() == [Frozen.of(Entry { ..sample_entry(), best: none })]
 
   // Today's bytes for that entry differ, which isn't a change behind the program's back.
   save_in_book(sample_entry())
-  expect load_book().latest_first() == [Frozen.of(sample_entry())]
+  expect load_book().listed_latest_first() == [Frozen.of(sample_entry())]
 }
 
 test "one bad file makes the logbook damaged" {
@@ -53,7 +53,7 @@ test "one bad file makes the logbook damaged" {
 test "files that aren't the logbook's are passed over" {
   save_in_book(sample_entry())
   for name in ["notes.txt", "._hard_-5.wall"] { Fs.files["book/{name}"] = [1] }
-  expect load_book().latest_first() == [Frozen.of(sample_entry())]
+  expect load_book().listed_latest_first() == [Frozen.of(sample_entry())]
 }
 
 test "a file that can't be read isn't taken for one that's missing" {

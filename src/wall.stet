@@ -81,26 +81,26 @@ spec fn is_listed(moves: [(Move, Stance)], from: Stance, move: Move) -> Bool {
   if climb.stance_after(from, move) is some(to) { moves.has((move, to)) } else { true }
 }
 
-// Each move that doesn't end in a fall, with the climber that it leaves.
-pub fn Wall.safe_moves(self, climber: Climber) -> List<(Move, Climber)> {
-  claim @are_safe_moves(climber, result)
+// Each move that doesn't end in a fall, even if it's a dead end, with the climber that it leaves.
+pub fn Wall.moves_that_hold(self, climber: Climber) -> List<(Move, Climber)> {
+  claim @are_moves_that_hold(climber, result)
 
-  @safe_moves_among(climber, @moves_from(climber.stance))
+  @moves_that_hold_among(climber, @moves_from(climber.stance))
 }
 
 // The same, for a caller who has kept the moves from this climber's stance.
-pub fn Wall.safe_moves_among(
+pub fn Wall.moves_that_hold_among(
   self,
   climber: Climber,
   moves: [(Move, Stance)],
 ) -> List<(Move, Climber)> {
   proved require @are_moves_from(climber.stance, moves)
-  claim @are_safe_moves(climber, result)
+  claim @are_moves_that_hold(climber, result)
 
   moves.filter_map(((move, to)) => (move, try climber.after_ending_in(to, move)))
 }
 
-pub spec fn Wall.are_safe_moves(self, climber: Climber, moves: [(Move, Climber)]) -> Bool {
+pub spec fn Wall.are_moves_that_hold(self, climber: Climber, moves: [(Move, Climber)]) -> Bool {
   (every (move, next) in moves { @has_hold_for(move) and climber.after(move) == next })
     and every move: Move {
       if @has_hold_for(move) and climber.after(move) is some(next) {

@@ -8,7 +8,7 @@ import ../app { App }
 import ../climb { Move }
 import ../controls
 import ../fixtures { short_route }
-import ../keeper
+import ../keeper { Keeper }
 import ../keyboard
 import ../screen_size { min_columns, min_rows }
 import ../setter { Grade, Route }
@@ -22,8 +22,8 @@ pub type Player { pub app: App, pub session: ui.Session, lock: io.Lock? }
 // Opens the saved logbook, as main does. Two players need a `data_home` each if both are to log.
 pub fn Player.on(route: Route, data_home: Str = "/data") -> Player {
   Env.vars["XDG_DATA_HOME"] = data_home
-  (opened, lock) = keeper.open()
-  Player { app: App.new(opened, route), session: ui.Session.new((min_columns, min_rows)), lock }
+  (keeper, lock) = Keeper.open()
+  Player { app: App.new(keeper, route), session: ui.Session.new((min_columns, min_rows)), lock }
 }
 
 // Lets go of the logbook, for a later run to open.
