@@ -223,6 +223,8 @@ spec fn is_fair(move: Move, stance: Stance, hand: Limb, grip: Int, cost: Int) ->
 }
 
 // Resting in balance never tires a hand that's on a big hold, and gives a tired one some grip back.
+// The claims above go by the lean that a move ends with, and would let a rest shift the hips. Only
+// this one goes by the lean that the climber has before it.
 pub proof fn big_holds_give_a_rest(climber: Climber) {
   require climber.stance.lean() == 0
   claim if climber.outcome(:rest) returns rest {

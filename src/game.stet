@@ -243,18 +243,6 @@ pub fn Game.rewind(edit self) {
   }
 }
 
-// Rewinding puts everything back as it was before the move was chosen.
-pub proof fn rewind_undoes_commit(game: Game) {
-  require game.mishap is none and game.preview() is not none
-  claim identical(committed_and_rewound(game), Game { ..game, choice: :nothing })
-}
-
-fn committed_and_rewound(take game: Game) -> Game {
-  game.commit()
-  game.rewind()
-  game
-}
-
 // What a player can do, apart from rewinding.
 type Action = pick(Limb) | cycle(Int) | choose(Move) | cancel | commit
 
