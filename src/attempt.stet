@@ -73,7 +73,10 @@ pub fn Attempt.pick(edit self, limb: Limb) { @game.pick(limb) }
 
 pub fn Attempt.cycle(edit self, steps: Int) { @game.cycle(steps) }
 
-pub fn Attempt.choose(edit self, move: Move) { @game.choose(move) }
+pub fn Attempt.choose(edit self, move: Move) {
+  // allow(slow-guard): checking a reach costs no more than picking a limb, and a rest needs no check.
+  @game.choose(move)
+}
 
 pub fn Attempt.cancel(edit self) { @game.cancel() }
 
@@ -94,6 +97,8 @@ pub fn Attempt.take_hint(edit self) -> Hint? {
   hint = try @coach.hint(@game)
   (@style, @has_begun) = (:aided, true)
   match hint {
+    // allow(slow-guard): it checks once for each hint that the move is one the keys offer, which
+    // costs no more than picking a limb.
     :make(move) => @game.choose(move)
     :rewind(_) => @game.cancel()
   }
