@@ -74,7 +74,7 @@ pub fn Attempt.pick(edit self, limb: Limb) { @game.pick(limb) }
 pub fn Attempt.cycle(edit self, steps: Int) { @game.cycle(steps) }
 
 pub fn Attempt.choose(edit self, move: Move) {
-  // allow(slow-guard): checking a reach costs no more than picking a limb, and a rest needs no check.
+  // allow(slow-guard): checking a reach costs no more than picking a limb, and a rest is free.
   @game.choose(move)
 }
 
